@@ -1,0 +1,135 @@
+// Says exactly which points a window covers, and what they add up to. Every answer is tallied here,
+// whichever search chose its position.
+
+import big { Integer }
+import ./position { Position }
+
+// A negative weight is a penalty for covering the point. A required point has to be covered.
+pub data Point { x: Int, y: Int, weight: Int = 1, is_required: Bool = false }
+
+pub type Length = Int where it >= 0
+
+// An upright rectangle. Its corner is the one with the least x and the least y.
+pub data Rectangle { corner: Position, width: Length, height: Length }
+
+pub data Disk { center: Position, diameter: Length }
+
+// `covered` holds indexes into the points, in rising order. The total is an i128 so that no sum of
+// weights can overflow.
+pub data Placement<Window> { window: Window, covered: List<Size>, total: i128 }
+
+// How far a point is from a position along each axis, times the position's denominator.
+pub spec fn x_gap(point: Point, from: Position) -> Int {
+  point.x * from.denominator.value() - from.x_numerator.value()
+}
+
+pub spec fn y_gap(point: Point, from: Position) -> Int {
+  point.y * from.denominator.value() - from.y_numerator.value()
+}
+
+pub spec fn is_in_rectangle(point: Point, corner: Position, width: Int, height: Int) -> Bool {
+  0 <= x_gap(point, corner) <= width * corner.denominator.value()
+    and 0 <= y_gap(point, corner) <= height * corner.denominator.value()
+}
+
+pub spec fn is_in_disk(point: Point, center: Position, diameter: Int) -> Bool {
+  x = x_gap(point, center)
+  y = y_gap(point, center)
+  across = diameter * center.denominator.value()
+  4 * (x * x + y * y) <= across * across
+}
+
+// Whether the point is inside the rectangle or on its border.
+pub fn Rectangle.covers(self, point: Point) -> Bool {
+  claim result == is_in_rectangle(point, @corner, @width, @height)
+
+  if small_gap(point, @corner) is some((x, y, scale)) {
+    return 0 <= x <= i128(@width) * scale and 0 <= y <= i128(@height) * scale
+  }
+
+  (x, y) = big_gap(point, @corner)
+  is_between_zero_and(x, @corner.denominator.mul_int(@width))
+    and is_between_zero_and(y, @corner.denominator.mul_int(@height))
+}
+
+// Below this, four times a sum of two squares fits in an i128.
+const square_limit: i128 = 1 << 62
+
+// Whether the point is inside the disk or on its border.
+pub fn Disk.covers(self, point: Point) -> Bool {
+  claim result == is_in_disk(point, @center, @diameter)
+
+  if small_gap(point, @center) is some((x, y, scale)) {
+    across = i128(@diameter) * scale
+    if across < square_limit and x.abs() < square_limit and y.abs() < square_limit {
+      return 4 * (x * x + y * y) <= across * across
+    }
+  }
+
+  (x, y) = big_gap(point, @center)
+  across = @center.denominator.mul_int(@diameter)
+  x.mul(x).add(y.mul(y)).mul_int(4).compare(across.mul(across)) <= 0
+}
+
+// Returns both gaps and the denominator, unless the position needs big integers, which are slower.
+fn small_gap(point: Point, from: Position) -> (i128, i128, Int)? {
+  scale = try from.denominator.to_int()
+  x = i128(point.x) * scale - try from.x_numerator.to_int()
+  y = i128(point.y) * scale - try from.y_numerator.to_int()
+  (x, y, scale)
+}
+
+pub fn big_gap(point: Point, from: Position) -> (Integer, Integer) {
+  x = from.denominator.mul_int(point.x).sub(from.x_numerator)
+  y = from.denominator.mul_int(point.y).sub(from.y_numerator)
+  (x, y)
+}
+
+fn is_between_zero_and(number: Integer, high: Integer) -> Bool {
+  number.sign() >= 0 and number.compare(high) <= 0
+}
+
+// Returns what the rectangle covers where it stands.
+pub fn Rectangle.tally(self, points: [Point]) -> Placement<Rectangle> {
+  claim result.window == self and adds_up(points, result.covered, result.total)
+  claim every i, point in points {
+    result.covered.has(i) == is_in_rectangle(point, @corner, @width, @height)
+  }
+
+  (covered, total) = add_up(points, point => @covers(point))
+  Placement { window: self, covered, total }
+}
+
+// Returns what the disk covers where it stands.
+pub fn Disk.tally(self, points: [Point]) -> Placement<Disk> {
+  claim result.window == self and adds_up(points, result.covered, result.total)
+  claim every i, point in points {
+    result.covered.has(i) == is_in_disk(point, @center, @diameter)
+  }
+
+  (covered, total) = add_up(points, point => @covers(point))
+  Placement { window: self, covered, total }
+}
+
+// The list names real points in rising order, so none twice, and the total is the sum of their
+// weights.
+pub spec fn adds_up(points: [Point], covered: [Size], total: Int) -> Bool {
+  (every i in covered { i < points.size })
+    and (every k in 1..covered.size { covered[k - 1] < covered[k] })
+    and total == covered.sum(i => points.get(i)?.weight else 0)
+}
+
+fn add_up(points: [Point], is_covered: pure fn(Point) -> Bool) -> (List<Size>, i128) {
+  claim adds_up(points, result.0, result.1)
+  claim every i, point in points { result.0.has(i) == is_covered(point) }
+
+  var covered = List<Size>(), total: i128 = 0
+  for i, point in points {
+    if is_covered(point) {
+      covered.push(i)
+      total += point.weight
+    }
+  }
+
+  (covered, total)
+}

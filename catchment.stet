@@ -3,6 +3,9 @@
 pub module
 
 import ./position
+import ./rectangle/fit as rectangle_fit
+import ./rectangle/sweep as rectangle_sweep
+import ./refusal
 import ./window
 
 pub type Point = window.Point
@@ -11,3 +14,14 @@ pub type Position = position.Position
 pub type Rectangle = window.Rectangle
 pub type Disk = window.Disk
 pub type Placement<Window> = window.Placement<Window>
+pub type Refusal = refusal.Refusal
+
+// Returns a placement of an upright rectangle that covers every required point, and that no other
+// such placement beats. If no weight is negative, its corner is on whole numbers.
+pub fn place_rectangle(points: [Point], width: Length, height: Length) -> Placement<Rectangle>
+    fails Refusal {
+  if rectangle_fit.refusal(points, width, height) is some(reason) { fail reason }
+
+  corner = rectangle_sweep.best_corner(points, width, height)
+  Rectangle { corner, width, height }.tally(points)
+}

@@ -1,0 +1,80 @@
+// Finds the best corner for a rectangle, in O(n log n) time.
+//
+// The rectangle moves from left to right. A tree holds the total that it would cover at each
+// height, and is updated as each point enters or leaves.
+
+import /position { Position }
+import /window { Length, Point }
+import ./axis { Axis, Halves, Span, covering }
+import ./fit
+import ./peak_tree { PeakTree }
+
+// A point, with the rows in which the rectangle reaches its y.
+type Band { x: Int, weight: Int, rows: Span }
+
+type Best { total: i128, column: Size, row: Size }
+
+// The required points have to fit. Of equal totals the sweep keeps the first, which is one that a
+// point has just entered unless a penalty has just left. So only penalties lead to half positions.
+pub fn best_corner(points: [Point], width: Length, height: Length) -> Position {
+  if points.is_empty() { return Position.at(0, 0) }
+
+  var weighted = points.filter(point => point.weight != 0)
+  weighted.sort_by_int(point => point.y)
+  rows = Axis(weighted.map(point => point.y), height, allowed(points, point => point.y, height))
+
+  var bands = List<Band>()
+  for i, point in weighted {
+    span = rows.spans[i]
+    if span.start < span.end {
+      bands.push(Band { x: point.x, weight: point.weight, rows: span })
+    }
+  }
+
+  bands.sort_by_int(band => band.x)
+  columns = Axis(bands.map(band => band.x), width, allowed(points, point => point.x, width))
+
+  best = sweep(bands, columns, rows.stretch_count())
+  Position.at(columns.middle(best.column), rows.middle(best.row), 2)
+}
+
+// Returns the positions along an axis that keep the required points covered. If there are no such
+// points, it returns enough positions to include one that covers nothing.
+fn allowed(points: [Point], along: pure fn(Point) -> Int, length: Length) -> Halves {
+  if fit.outermost_required(points, along) is some((least, greatest)) {
+    return Halves {
+      start: covering(along(points[greatest]), length).start,
+      end: covering(along(points[least]), length).end,
+    }
+  }
+
+  var least = along(points[0]), greatest = least
+  for point in points {
+    least = min(least, along(point))
+    greatest = max(greatest, along(point))
+  }
+
+  Halves { start: covering(least, length).start - 2, end: covering(greatest, length).end }
+}
+
+fn sweep(bands: [Band], columns: Axis, row_count: Size) -> Best {
+  var totals = PeakTree(row_count), best: Best? = none, entered = 0, left = 0
+  for column in 0..columns.stretch_count() {
+    while entered < bands.size and columns.spans[entered].start == column {
+      band = bands[entered]
+      totals.add(band.rows.start, band.rows.end, band.weight)
+      entered += 1
+    }
+
+    while left < bands.size and columns.spans[left].end == column {
+      band = bands[left]
+      totals.add(band.rows.start, band.rows.end, -i128(band.weight))
+      left += 1
+    }
+
+    if best is some(known) and known.total >= totals.peak() { continue }
+    best = Best { total: totals.peak(), column, row: totals.find_peak() }
+  }
+
+  best else panic("an axis has at least one stretch")
+}

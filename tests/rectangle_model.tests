@@ -1,0 +1,40 @@
+// A slow, plain answer for rectangles, which shares no code with the package.
+
+import catchment { Point }
+
+// Returns the greatest total of any allowed placement, or none if there is no such placement.
+pub fn best_total(points: [Point], width: Int, height: Int) -> i128? {
+  var totals = List<i128>()
+  bottoms = edges_to_try(points.map(point => point.y), height)
+  for left in edges_to_try(points.map(point => point.x), width) {
+    for bottom in bottoms {
+      if total_at(points, left, bottom, width, height) is some(total) { totals.push(total) }
+    }
+  }
+
+  totals.max()
+}
+
+// Returns, in thirds, each position at which either edge is on a point or just beside it.
+fn edges_to_try(coordinates: [Int], length: Int) -> List<i128> {
+  var edges = Set.of([i128(0)])
+  for coordinate in coordinates {
+    for nudge in -1..=1 {
+      edges.add(3 * i128(coordinate) + nudge)
+      edges.add(3 * (i128(coordinate) - length) + nudge)
+    }
+  }
+
+  edges.keys()
+}
+
+fn total_at(points: [Point], left: i128, bottom: i128, width: Int, height: Int) -> i128? {
+  var total: i128 = 0
+  for point in points {
+    is_covered = left <= 3 * i128(point.x) <= left + 3 * i128(width)
+      and bottom <= 3 * i128(point.y) <= bottom + 3 * i128(height)
+    if is_covered { total += point.weight } else if point.is_required { return none }
+  }
+
+  total
+}

@@ -1,0 +1,22 @@
+// Points for the tests.
+
+import catchment { Point }
+import random
+
+pub fn at(x: Int, y: Int, weight: Int = 1) -> Point { Point { x, y, weight } }
+
+pub fn required(x: Int, y: Int, weight: Int = 1) -> Point {
+  Point { x, y, weight, is_required: true }
+}
+
+// Returns points in a square around the origin, with weights from -4 to 5. The first few may be
+// required. A small square gives many ties.
+pub fn scattered(edit rng: random.Rng, count: Size, side: Int) -> List<Point> {
+  required_count = if rng.below(2) == 0 { 0 } else { rng.below(5) }
+  List.filled_by(count, i => Point {
+    x: rng.below(side) - side / 2,
+    y: rng.below(side) - side / 2,
+    weight: rng.below(10) - 4,
+    is_required: i < required_count,
+  })
+}

@@ -1,0 +1,64 @@
+// Merges the points at each spot into one site, and finds the sites that one disk can cover
+// together.
+
+import /window { Length, Point }
+
+// `column` is which of the upright strips, each as wide as the disk, holds the site.
+pub data Site { column: Int, x: Int, y: Int, weight: i128, is_required: Bool }
+
+// The sites are in order of column and then of y, so those near a spot lie in three runs.
+pub type Sites {
+  pub readonly all: List<Site>,
+  pub readonly diameter: Length,
+  pub readonly required_count: Size,
+}
+
+// Leaves out the sites that weigh nothing and aren't required, since they can't affect the choice.
+pub fn Sites.new(points: [Point], diameter: Length) -> Sites {
+  strip_width = max(diameter, 1)
+  var sorted = copy points
+  sorted.sort_by_int(point => point.x)
+  sorted.sort_by_int(point => point.y)
+  sorted.sort_by_int(point => point.x.floor_div(strip_width))
+
+  var all = List<Site>()
+  for Point { x, y, weight, is_required } in sorted {
+    if edit all.last() is some(site) and site.x == x and site.y == y {
+      site.weight += weight
+      site.is_required = site.is_required or is_required
+    } else {
+      all.push(Site { column: x.floor_div(strip_width), x, y, weight, is_required })
+    }
+  }
+
+  all.retain(site => site.weight != 0 or site.is_required)
+  required_count = all.count(site => site.is_required)
+  Sites { all, diameter, required_count }
+}
+
+// Whether a placement is better off with the site than without it.
+pub fn Site.is_wanted(self) -> Bool { @is_required or @weight > 0 }
+
+// Returns the other sites that are at most a diameter from the pivot.
+pub fn Sites.neighbors(self, pivot: Site) -> List<Site> {
+  var found = List<Site>()
+  for step in -1..=1 {
+    column = pivot.column.checked_add(step) else continue
+    lowest = (column, i128(pivot.y) - @diameter)
+    start = @all.partition_point(site => (site.column, i128(site.y)) < lowest)
+    for site in @all[start..] {
+      if site.column != column or site.y > i128(pivot.y) + @diameter { break }
+      if is_neighbor(site, pivot, @diameter) { found.push(site) }
+    }
+  }
+
+  found
+}
+
+fn is_neighbor(site: Site, pivot: Site, diameter: Length) -> Bool {
+  x = i128(site.x) - pivot.x
+  y = i128(site.y) - pivot.y
+
+  // The first two tests keep the squares from overflowing.
+  x.abs() <= diameter and y.abs() <= diameter and 0 < x * x + y * y <= i128(diameter) * diameter
+}

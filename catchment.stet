@@ -2,6 +2,8 @@
 
 pub module
 
+import ./disk/fit as disk_fit
+import ./disk/search as disk_search
 import ./position
 import ./rectangle/fit as rectangle_fit
 import ./rectangle/sweep as rectangle_sweep
@@ -24,4 +26,13 @@ pub fn place_rectangle(points: [Point], width: Length, height: Length) -> Placem
 
   corner = rectangle_sweep.best_corner(points, width, height)
   Rectangle { corner, width, height }.tally(points)
+}
+
+// Returns a placement of a disk that covers every required point, and that no other such placement
+// beats. Note that its size is given as a diameter, and not as a radius.
+pub fn place_disk(points: [Point], diameter: Length) -> Placement<Disk> fails Refusal {
+  if disk_fit.refusal(points, diameter) is some(reason) { fail reason }
+
+  center = disk_search.best_center(points, diameter)
+  Disk { center, diameter }.tally(points)
 }

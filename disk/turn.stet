@@ -1,0 +1,87 @@
+// Turns the disk once about a pivot on its border, and finds the best moment.
+//
+// Any placement that covers something can slide until a site is about to enter or leave, with no
+// change to what it covers. So some turn finds the best total, as long as a pivot that's wanted is
+// kept just inside the disk and a penalty just outside.
+
+import ./crossing { Crossing, compare, crossings, starts_covered }
+import ./sites { Site, Sites }
+
+// `between` is any moment strictly after one crossing and before the next. `at` is one at which
+// several neighbors are on the border, which makes the disk's center rational.
+pub type Phase = between(Crossing, Crossing) | at(Crossing)
+
+pub data Spot { pivot: Site, phase: Phase, total: i128 }
+
+type Cover { total: i128, required_count: Int }
+type Event { crossing: Crossing, change: Cover }
+
+fn Cover.of(site: Site) -> Cover {
+  Cover { total: site.weight, required_count: Int(site.is_required) }
+}
+
+fn Cover.add(edit self, other: Cover, sign: Int = 1) {
+  @total += sign * other.total
+  @required_count += sign * other.required_count
+}
+
+// Returns the best spot in the pivot's turn, or none if the turn never covers every required site.
+pub fn best_spot(pivot: Site, sites: Sites) -> Spot? {
+  require sites.diameter > 0
+
+  (events, at_start) = events_of_turn(pivot, sites)
+  var cover = copy at_start, best: Spot? = none, next = 0
+  while next < events.size {
+    now = events[next].crossing
+
+    // At this moment, the neighbors that are entering and those that are leaving are all covered.
+    var on_border = copy cover
+    while next < events.size and compare(events[next].crossing, now, sites.diameter) == 0 {
+      event = events[next]
+      cover.add(event.change, -event.crossing.way.sign)
+      if event.crossing.way == :enters { on_border.add(event.change) }
+      next += 1
+    }
+
+    if improves(cover, best, sites) {
+      phase = Phase.between(now, events[next % events.size].crossing)
+      best = Spot { pivot, phase, total: cover.total }
+    }
+
+    // A lone crossing covers the same as the time before or after it, so it never wins here. A
+    // penalty can't be kept outside at a single moment, since moving off it would lose a neighbor.
+    if pivot.is_wanted() and improves(on_border, best, sites) {
+      best = Spot { pivot, phase: :at(now), total: on_border.total }
+    }
+  }
+
+  best
+}
+
+fn improves(cover: Cover, best: Spot?, sites: Sites) -> Bool {
+  if best is some(spot) and spot.total >= cover.total { return false }
+  cover.required_count == sites.required_count
+}
+
+// Returns the events in order, and what's covered before the first.
+fn events_of_turn(pivot: Site, sites: Sites) -> (List<Event>, Cover) {
+  diameter = sites.diameter
+  nothing = Cover { total: 0, required_count: 0 }
+  var at_start = if pivot.is_wanted() { Cover.of(pivot) } else { nothing }
+
+  // These two change nothing. They mark the start and the middle of the turn, so that the time
+  // between two events always has two different ends, and never runs through the start.
+  var events =
+    [diameter, -diameter].map(x => Event { crossing: crossings(x, 0, diameter).0, change: nothing })
+
+  for site in sites.neighbors(pivot) {
+    (enters, leaves) = crossings(site.x - pivot.x, site.y - pivot.y, diameter)
+    change = Cover.of(site)
+    if starts_covered(enters, leaves) { at_start.add(change) }
+    events.push(Event { crossing: enters, change })
+    events.push(Event { crossing: leaves, change })
+  }
+
+  events.sort_with((a, b) => compare(a.crossing, b.crossing, diameter) < 0)
+  (events, at_start)
+}

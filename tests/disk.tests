@@ -1,0 +1,63 @@
+import catchment { Position, place_disk }
+import ./samples { at, required }
+
+test "a lone point is put in the middle" {
+  expect place_disk([at(3, -4)], each(0, 1, 2, 99)).window.center == Position.at(3, -4)
+}
+
+test "two points may be a whole diameter apart" {
+  best = place_disk([at(0, 0), at(3, 4)], 5)
+  expect best.window.center == Position.at(3, 4, 2) and best.covered == [0, 1]
+  expect place_disk([at(0, 0), at(3, 4)], 4).total == 1
+}
+
+test "it finds the only center that covers three points" {
+  // The circle through these has a diameter of 65, and its center is at (63/2, 8).
+  points = [at(0, 0), at(63, 0), at(15, 36)]
+  best = place_disk(points, 65)
+  expect best.window.center == Position.at(63, 16, 2) and best.total == 3
+  expect place_disk(points, 64).total == 2
+}
+
+test "a penalty on the border counts" {
+  best = place_disk([at(-5, 0, 9), at(5, 0, 9), at(3, 4, -2)], 10)
+  expect best.covered == [0, 1, 2] and best.total == 16
+}
+
+test "it finds a small gap in a ring of penalties" {
+  ring = [at(5, 1, -9), at(-1, 5, -9), at(-5, -1, -9), at(1, -5, -9)]
+  expect place_disk(ring + [at(0, 0)], 10).covered == [4]
+}
+
+test "it covers nothing if nothing is worth covering" {
+  diameter = each(0, 1, 10)
+  expect place_disk([], diameter).total == 0
+  expect place_disk([at(0, 0, -1), at(2, 2, 4), at(2, 2, -5)], diameter).covered.is_empty()
+
+  ring = [at(1, 0, -9), at(0, 1, -9), at(-1, 0, -9), at(0, -1, -9)]
+  expect place_disk(ring + [at(0, 0)], 10).covered.is_empty()
+}
+
+test "a disk of no size covers the points at one spot" {
+  expect place_disk([at(0, 0, 4), at(1, 0, 3), at(1, 0, 2)], 0).covered == [1, 2]
+  expect place_disk([required(0, 0, -4), at(1, 0, 3)], 0).total == -4
+}
+
+test "a required point is kept even at a loss" {
+  best = place_disk([at(50, 50, 100), required(0, 0, -7), at(6, 8, 3)], 10)
+  expect best.covered == [1, 2] and best.total == -4
+}
+
+test "required points that don't fit are refused" {
+  expect place_disk([required(0, 0), at(1, 1), required(3, 4)], 4) fails :too_far_apart(0, 2)
+
+  points = [required(0, 0), required(63, 0), required(15, 36)]
+  expect place_disk(points, 64) fails :too_spread_out(0, 1, 2)
+  expect place_disk(points, 65).total == 3
+}
+
+test "the largest disk can part neighboring points" {
+  most = Int.max_value()
+  points = [at(most - 1, -1, -9), at(most - 1, 1, -9), at(most - 1, 0, most), at(0, 0, most)]
+  expect place_disk(points + [at(most, 0, -1)], most).total == 2 * i128(most)
+}

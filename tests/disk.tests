@@ -1,5 +1,7 @@
-import catchment { Position, place_disk }
-import ./samples { at, required }
+import catchment { Length, Point, Position, place_disk }
+import random
+import ./disk_model
+import ./samples { at, required, scattered }
 
 test "a lone point is put in the middle" {
   expect place_disk([at(3, -4)], each(0, 1, 2, 99)).window.center == Position.at(3, -4)
@@ -60,4 +62,67 @@ test "the largest disk can part neighboring points" {
   most = Int.max_value()
   points = [at(most - 1, -1, -9), at(most - 1, 1, -9), at(most - 1, 0, most), at(0, 0, most)]
   expect place_disk(points + [at(most, 0, -1)], most).total == 2 * i128(most)
+}
+
+fn expect_best(points: [Point], diameter: Length, model_bits: Size) {
+  wanted = disk_model.best_total(points, diameter, model_bits)
+  best = place_disk(points, diameter) catch _ {
+    expect wanted is none
+    return
+  }
+
+  expect best.total == wanted
+  for i, point in points { expect best.covered.has(i) or not point.is_required }
+}
+
+test "it agrees with the model on crowded points" (seed: u64) {
+  var rng = random.new(seed)
+  count = rng.below(12)
+  side = 1 + rng.below(12)
+  expect_best(scattered(edit rng, count, side), rng.below(12), 40)
+}
+
+// These are on the border of a disk of diameter 10, but for its center.
+const on_one_border = [
+  (5, 0),
+  (4, 3),
+  (3, 4),
+  (0, 5),
+  (-3, 4),
+  (-4, 3),
+  (-5, 0),
+  (-4, -3),
+  (-3, -4),
+  (0, -5),
+  (3, -4),
+  (4, -3),
+  (0, 0),
+]
+
+test "it agrees with the model on points that share a border" (seed: u64) {
+  var rng = random.new(seed)
+  points = scattered(edit rng, 8, 1).map(point => {
+    (x, y) = on_one_border[rng.below(on_one_border.size)]
+    Point { ..point, x, y }
+  })
+
+  expect_best(points, 10, 40)
+}
+
+test "it agrees with the model where floats can't tell which side of a border a point is on" (
+  seed: u64,
+) {
+  var rng = random.new(seed)
+  scale = 1 << (20 + rng.below(40))
+  points = scattered(edit rng, 6, 3).map(point => {
+    (x, y) = on_one_border[rng.below(on_one_border.size)]
+    Point { ..point, x: x * scale + point.x, y: y * scale + point.y }
+  })
+
+  expect_best(points, 10 * scale + rng.below(2), 400)
+}
+
+test "it agrees with the model on any numbers" (points: [Point; 4], diameter: Length) {
+  expect_best(points, diameter, 400)
+  expect_best(points.map(point => Point { ..point, is_required: false }), diameter, 400)
 }

@@ -4,6 +4,7 @@ import /position { Position }
 import /window { Length, Point }
 import ./center { center_for }
 import ./sites { Sites }
+import ./survey { Known, Lead, Survey, survey }
 import ./turn { Spot, best_spot }
 
 // The required points have to fit.
@@ -17,18 +18,27 @@ pub fn best_center(points: [Point], diameter: Length) -> Position {
     return Position.at(site.x, site.y)
   }
 
-  if best_of_turns(sites) is some(spot) and (sites.required_count > 0 or spot.total > 0) {
+  Survey { known, leads } = survey(sites)
+  var best = known
+  if sites.required_count == 0 and (known?.total else 0) <= 0 {
+    best = Known { center: clear_of(points, diameter), total: 0 }
+  }
+
+  if best_of_turns(sites, leads, best?.total) is some(spot) {
     return center_for(spot, points, diameter)
   }
 
-  clear_of(points, diameter)
+  best?.center else panic("some center covers the required points, since they fit")
 }
 
-fn best_of_turns(sites: Sites) -> Spot? {
-  var best: Spot? = none
-  for pivot in sites.all {
-    spot = best_spot(pivot, sites) else continue
-    if best is some(known) and known.total >= spot.total { continue }
+// Returns the best spot in the turns about the leads, if it beats the total that's already known.
+fn best_of_turns(sites: Sites, leads: [Lead], known_total: i128?) -> Spot? {
+  var best: Spot? = none, to_beat = known_total
+  for lead in leads {
+    if to_beat is some(total) and total >= lead.bound { break }
+    spot = best_spot(sites.all[lead.site], sites) else continue
+    if to_beat is some(total) and total >= spot.total { continue }
+    to_beat = spot.total
     best = spot
   }
 

@@ -1,0 +1,45 @@
+import random
+import /tests/samples { scattered }
+import /window { Disk }
+import ./fit
+
+// The survey settles most small cases by itself, so this also makes the turns that it would skip.
+fn expect_same_as_every_turn(points: [Point], diameter: Length) {
+  if fit.refusal(points, diameter) is not none { return }
+
+  sites = Sites(points, diameter)
+  spots = sites.all.filter_map(pivot => best_spot(pivot, sites))
+  var totals = spots.map(spot => spot.total)
+  if sites.required_count == 0 { totals.push(0) }
+
+  center = best_center(points, diameter)
+  expect Disk { center, diameter }.tally(points).total == totals.max()
+
+  // This panics unless the spot's total can be had.
+  if spots.max_by(spot => spot.total) is some(spot) { _ = center_for(spot, points, diameter) }
+}
+
+test "the survey loses nothing that a turn would find" (seed: u64) {
+  var rng = random.new(seed)
+  side = 2 << rng.below(8)
+  count = rng.below(60)
+  expect_same_as_every_turn(scattered(edit rng, count, side), 1 + rng.below(2 * side))
+}
+
+test "nor does it when a far point makes its floats coarse" (seed: u64) {
+  var rng = random.new(seed)
+  far = Point { x: 1 << (35 + rng.below(28)), y: 0 }
+  expect_same_as_every_turn(scattered(edit rng, 20, 12) + [far], 1 + rng.below(12))
+}
+
+test "nor when the disk is so large that its border is nearly straight" (seed: u64) {
+  var rng = random.new(seed)
+  expect_same_as_every_turn(scattered(edit rng, 10, 8), 1 << (6 + rng.below(57)))
+}
+
+test "few turns are left to make in a crowd" {
+  var rng = random.new(1)
+  points = List.filled_by(2_000, _ => Point { x: rng.below(10_000), y: rng.below(10_000) })
+  Survey { known, leads } = survey(Sites(points, 1_000))
+  expect leads.count(lead => lead.bound > (known?.total else 0)) < 50
+}

@@ -1,0 +1,185 @@
+// Rules out most turns before they're made, by branch and bound over squares of centers.
+//
+// For a square, each site is surely covered, surely missed or in doubt, which bounds the total of
+// any center in it. A square is dropped if a center that we know does as well, and is otherwise
+// split. If it's too small to split, its doubtful sites become leads. The best total is then either
+// the known center's, or is found in the turn about some lead.
+//
+// Floats are safe here, since a site that's within rounding of a border is always left in doubt.
+
+import big { Integer }
+import /position { Position }
+import ./sites { Site, Sites }
+
+// The disk covers every required site at this center, and has at least this total.
+pub data Known { center: Position, total: i128 }
+
+// The turn about the site with this index needn't be made once a total of `bound` is known.
+pub data Lead { site: Size, bound: i128 }
+
+// The leads are in falling order of bound.
+pub data Survey { known: Known?, leads: List<Lead> }
+
+// As a share of the first square's size, this is some hundred times any rounding error.
+const relative_margin = 1e-13
+
+// A site, at its offset from the middle of all the sites.
+type Mark { x: F64, y: F64, weight: i128, is_required: Bool, site: Size }
+
+type Sum { total: i128 = 0, count: Int = 0, required_count: Int = 0 }
+
+// The centers within `half` of (x, y) along both axes. `sure` is for the sites that all of them
+// cover, and `bound` is the most that an allowed one can cover.
+type Square { x: F64, y: F64, half: F64, sure: Sum, doubtful: List<Mark>, bound: i128 }
+
+type Middle { x: F64, y: F64, total: i128 }
+type Reach = covered | missed | in_doubt
+
+// `bounds` has an entry for each site, which is none unless the site is a lead.
+type Search { radius: F64, margin: F64, required_count: Int, best: Middle?, bounds: List<i128?> }
+
+pub fn survey(sites: Sites) -> Survey {
+  require sites.diameter > 0, not sites.all.is_empty()
+
+  (origin_x, reach_x) = middle_and_reach(sites.all.map(site => site.x))
+  (origin_y, reach_y) = middle_and_reach(sites.all.map(site => site.y))
+  marks = List.filled_by(sites.all.size, site => {
+    Site { x, y, weight, is_required, .. } = sites.all[site]
+    Mark { x: F64(x - origin_x), y: F64(y - origin_y), weight, is_required, site }
+  })
+
+  // A power of two keeps the middle of every square exact, and whole while that's possible.
+  radius = F64(sites.diameter) / 2.0
+  var half = 1.0
+  while half < F64(max(reach_x, reach_y)) + radius { half *= 2.0 }
+
+  var search = Search {
+    radius,
+    margin: half * relative_margin,
+    required_count: sites.required_count,
+    best: none,
+    bounds: List.filled(marks.size, none),
+  }
+
+  if search.square(0.0, 0.0, half, Sum {}, marks) is some(whole) { search.explore(whole) }
+
+  var leads = List<Lead>()
+  for site, entry in search.bounds {
+    if entry is some(bound) { leads.push(Lead { site, bound }) }
+  }
+
+  leads.sort_by(lead => -lead.bound)
+  known =
+    search.best.map(best => Known { center: best.position(origin_x, origin_y), total: best.total })
+  Survey { known, leads }
+}
+
+// Returns a whole number in the middle of some others, and how far the farthest is from it.
+fn middle_and_reach(numbers: [Int]) -> (i128, i128) {
+  least = i128(numbers.min() else panic("there is a site"))
+  greatest = i128(numbers.max() else panic("there is a site"))
+  middle = (least + greatest).floor_div(2)
+  (middle, greatest - middle)
+}
+
+// The recursion is at most 44 deep, since no square that's smaller than the margin is split.
+fn Search.explore(edit self, square: Square) {
+  if @is_beaten(square.bound) { return }
+  @try_middle(square)
+  if @is_beaten(square.bound) { return }
+
+  if not @is_worth_splitting(square) {
+    for mark in square.doubtful {
+      @bounds[mark.site] = max(square.bound, @bounds[mark.site] else square.bound)
+    }
+
+    return
+  }
+
+  half = square.half / 2.0
+  var quarters = [(-half, -half), (-half, half), (half, -half), (half, half)].filter_map(
+    ((x, y)) => {
+      @square(square.x + x, square.y + y, half, square.sure, square.doubtful)
+    }
+  )
+
+  quarters.sort_by(quarter => -quarter.bound)
+  for quarter in quarters { @explore(quarter) }
+}
+
+fn Search.is_beaten(self, bound: i128) -> Bool { @best is some(best) and best.total >= bound }
+
+// A site is in doubt in a number of squares that doubles with each split. This stops when following
+// it further would cost about as much as its turn, which visits every site nearby.
+fn Search.is_worth_splitting(self, square: Square) -> Bool {
+  nearby = F64(square.sure.count + square.doubtful.size)
+  square.half > @margin and square.half * nearby * 4.0 > @radius
+}
+
+// Returns a square inside one with these sure and doubtful sites, or none if it misses a required
+// site.
+fn Search.square(self, x: F64, y: F64, half: F64, outer: Sum, marks: [Mark]) -> Square? {
+  var sure = copy outer, hoped_for = Sum {}, doubtful = List<Mark>()
+  for mark in marks {
+    match @reach(mark, x, y, half) {
+      :covered => sure.add(mark)
+      :missed => {}
+      :in_doubt => {
+        if mark.is_required or mark.weight > 0 { hoped_for.add(mark) }
+        doubtful.push(mark)
+      }
+    }
+  }
+
+  if sure.required_count + hoped_for.required_count < @required_count { return none }
+  Square { x, y, half, sure, doubtful, bound: sure.total + hoped_for.total }
+}
+
+// Keeps the square's middle if it's surely allowed, and surely better than the best so far.
+fn Search.try_middle(edit self, square: Square) {
+  var at_worst = copy square.sure
+  for mark in square.doubtful {
+    match @reach(mark, square.x, square.y, 0.0) {
+      :covered => at_worst.add(mark)
+      :missed => {}
+      :in_doubt => at_worst.total += min(mark.weight, 0)
+    }
+  }
+
+  if at_worst.required_count == @required_count and not @is_beaten(at_worst.total) {
+    @best = Middle { x: square.x, y: square.y, total: at_worst.total }
+  }
+}
+
+// Says whether the centers within `half` of (x, y) cover the site.
+fn Search.reach(self, mark: Mark, x: F64, y: F64, half: F64) -> Reach {
+  leeway = half + @margin
+  gap_x = (mark.x - x).abs()
+  gap_y = (mark.y - y).abs()
+  if @is_in_radius(gap_x + leeway, gap_y + leeway) { return :covered }
+  if @is_in_radius(max(gap_x - leeway, 0.0), max(gap_y - leeway, 0.0)) {
+    :in_doubt
+  } else {
+    :missed
+  }
+}
+
+fn Search.is_in_radius(self, x: F64, y: F64) -> Bool { x * x + y * y <= @radius * @radius }
+
+fn Sum.add(edit self, mark: Mark) {
+  @total += mark.weight
+  @count += 1
+  @required_count += Int(mark.is_required)
+}
+
+// The margin keeps every square's half above 2^-44, so a middle is a whole number of these parts.
+const parts_per_unit = 1 << 44
+
+fn Middle.position(self, origin_x: i128, origin_y: i128) -> Position {
+  Position(in_parts(origin_x, @x), in_parts(origin_y, @y), Integer.from_int(parts_per_unit))
+}
+
+fn in_parts(origin: i128, offset: F64) -> Integer {
+  parts = Integer.from_float(offset * F64(parts_per_unit)) else panic("an offset is finite")
+  Integer.from_i128(origin).mul_int(parts_per_unit).add(parts)
+}

@@ -33,7 +33,6 @@ type Sum { total: i128 = 0, count: Int = 0, required_count: Int = 0 }
 type Square { x: F64, y: F64, half: F64, sure: Sum, doubtful: List<Mark>, bound: i128 }
 
 type Middle { x: F64, y: F64, total: i128 }
-type Reach = covered | missed | in_doubt
 
 // `bounds` has an entry for each site, which is none unless the site is a lead.
 type Search { radius: F64, margin: F64, required_count: Int, best: Middle?, bounds: List<i128?> }
@@ -119,17 +118,18 @@ fn Search.is_worth_splitting(self, square: Square) -> Bool {
 // Returns a square inside one with these sure and doubtful sites, or none if it misses a required
 // site.
 fn Search.square(self, x: F64, y: F64, half: F64, outer: Sum, marks: [Mark]) -> Square? {
-  var sure = copy outer, hoped_for = Sum {}, doubtful = List<Mark>()
+  var sure = copy outer, hoped_for = Sum {}, doubtful = copy marks, kept = 0
+
+  // This has no branches, since a site's reach is too hard to predict.
   for mark in marks {
-    match @reach(mark, x, y, half) {
-      :covered => sure.add(mark)
-      :missed => {}
-      :in_doubt => {
-        if mark.is_required or mark.weight > 0 { hoped_for.add(mark) }
-        doubtful.push(mark)
-      }
-    }
+    (is_covered, is_in_doubt) = @reach(mark, x, y, half)
+    sure.add_if(is_covered, mark)
+    doubtful[kept] = mark
+    kept += Int(is_in_doubt)
   }
+
+  doubtful.truncate(kept)
+  for mark in doubtful { hoped_for.add_if(mark.is_required | (mark.weight > 0), mark) }
 
   if sure.required_count + hoped_for.required_count < @required_count { return none }
   Square { x, y, half, sure, doubtful, bound: sure.total + hoped_for.total }
@@ -139,11 +139,9 @@ fn Search.square(self, x: F64, y: F64, half: F64, outer: Sum, marks: [Mark]) -> 
 fn Search.try_middle(edit self, square: Square) {
   var at_worst = copy square.sure
   for mark in square.doubtful {
-    match @reach(mark, square.x, square.y, 0.0) {
-      :covered => at_worst.add(mark)
-      :missed => {}
-      :in_doubt => at_worst.total += min(mark.weight, 0)
-    }
+    (is_covered, is_in_doubt) = @reach(mark, square.x, square.y, 0.0)
+    at_worst.add_if(is_covered, mark)
+    if is_in_doubt { at_worst.total += min(mark.weight, 0) }
   }
 
   if at_worst.required_count == @required_count and not @is_beaten(at_worst.total) {
@@ -151,25 +149,23 @@ fn Search.try_middle(edit self, square: Square) {
   }
 }
 
-// Says whether the centers within `half` of (x, y) cover the site.
-fn Search.reach(self, mark: Mark, x: F64, y: F64, half: F64) -> Reach {
+// Returns whether the centers within `half` of (x, y) surely cover the site, and whether it's in
+// doubt.
+fn Search.reach(self, mark: Mark, x: F64, y: F64, half: F64) -> (Bool, Bool) {
   leeway = half + @margin
   gap_x = (mark.x - x).abs()
   gap_y = (mark.y - y).abs()
-  if @is_in_radius(gap_x + leeway, gap_y + leeway) { return :covered }
-  if @is_in_radius(max(gap_x - leeway, 0.0), max(gap_y - leeway, 0.0)) {
-    :in_doubt
-  } else {
-    :missed
-  }
+  by_all = @is_in_radius(gap_x + leeway, gap_y + leeway)
+  by_some = @is_in_radius(max(gap_x - leeway, 0.0), max(gap_y - leeway, 0.0))
+  (by_all, by_some & (not by_all))
 }
 
 fn Search.is_in_radius(self, x: F64, y: F64) -> Bool { x * x + y * y <= @radius * @radius }
 
-fn Sum.add(edit self, mark: Mark) {
-  @total += mark.weight
-  @count += 1
-  @required_count += Int(mark.is_required)
+fn Sum.add_if(edit self, is_counted: Bool, mark: Mark) {
+  @total += mark.weight & -i128(Int(is_counted))
+  @count += Int(is_counted)
+  @required_count += Int(is_counted & mark.is_required)
 }
 
 // The margin keeps every square's half above 2^-44, so a middle is a whole number of these parts.

@@ -8,7 +8,7 @@ import ./position
 import ./rectangle/fit as rectangle_fit
 import ./rectangle/sweep as rectangle_sweep
 import ./refusal
-import ./window
+import ./window { adds_up, is_in_disk, is_in_rectangle }
 
 pub type Point = window.Point
 pub type Length = window.Length
@@ -22,17 +22,56 @@ pub type Refusal = refusal.Refusal
 // such placement beats. If no weight is negative, its corner is on whole numbers.
 pub fn place_rectangle(points: [Point], width: Length, height: Length) -> Placement<Rectangle>
     fails Refusal {
+  claim if succeeds {
+    result.window.width == width
+      and result.window.height == height
+      and adds_up(points, result.covered, result.total)
+  }
+
+  claim if succeeds {
+    every i, point in points {
+      result.covered.has(i) == is_in_rectangle(point, result.window.corner, width, height)
+    }
+  }
+
+  claim if succeeds {
+    every i, point in points { result.covered.has(i) or not point.is_required }
+  }
+
   if rectangle_fit.refusal(points, width, height) is some(reason) { fail reason }
 
   corner = rectangle_sweep.best_corner(points, width, height)
-  Rectangle { corner, width, height }.tally(points)
+  rectangle = Rectangle { corner, width, height }
+  if points.any(point => point.is_required and not rectangle.covers(point)) {
+    panic("the sweep only tries corners that cover the required points")
+  }
+
+  rectangle.tally(points)
 }
 
 // Returns a placement of a disk that covers every required point, and that no other such placement
 // beats. Note that its size is given as a diameter, and not as a radius.
 pub fn place_disk(points: [Point], diameter: Length) -> Placement<Disk> fails Refusal {
+  claim if succeeds {
+    result.window.diameter == diameter and adds_up(points, result.covered, result.total)
+  }
+
+  claim if succeeds {
+    every i, point in points {
+      result.covered.has(i) == is_in_disk(point, result.window.center, diameter)
+    }
+  }
+
+  claim if succeeds {
+    every i, point in points { result.covered.has(i) or not point.is_required }
+  }
+
   if disk_fit.refusal(points, diameter) is some(reason) { fail reason }
 
-  center = disk_search.best_center(points, diameter)
-  Disk { center, diameter }.tally(points)
+  disk = Disk { center: disk_search.best_center(points, diameter), diameter }
+  if points.any(point => point.is_required and not disk.covers(point)) {
+    panic("the search only keeps centers that cover the required points")
+  }
+
+  disk.tally(points)
 }

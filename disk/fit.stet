@@ -76,9 +76,9 @@ fn is_triangle_too_large(a: Point, b: Point, c: Point, diameter: Length) -> Bool
 // smallest circles around the outlier and one or two of the others.
 fn grown(points: [Point], support: [Size], outlier: Size) -> Circle {
   var circles = List<Circle>()
-  one = Integer.from_int(1)
+  equal_shares = [Integer.from_int(1), Integer.from_int(1)]
   for k, b in support {
-    circles.push(balanced(points, [b, outlier], [one, one]))
+    circles.push(balanced(points, [b, outlier], equal_shares))
     for a in support[..k] {
       (share_a, share_b, share_c) =
         acute_shares(points[a], points[b], points[outlier]) else continue

@@ -81,7 +81,7 @@ fn middle_and_reach(numbers: [Int]) -> (i128, i128) {
   (middle, greatest - middle)
 }
 
-// The recursion is at most 44 deep, since no square that's smaller than the margin is split.
+// allow(may-not-terminate): It's at most 44 deep, since no square within the margin is split.
 fn Search.explore(edit self, square: Square) {
   if @is_beaten(square.bound) { return }
   @try_middle(square)

@@ -38,6 +38,17 @@ pub fn place_rectangle(points: [Point], width: Length, height: Length) -> Placem
     every i, point in points { result.covered.has(i) or not point.is_required }
   }
 
+  claim if fails reason { reason.is_true_of_rectangle(points, width, height) }
+
+  // Nobody is turned away who could have been served.
+  claim if fails {
+    every corner: Position {
+      any point in points {
+        point.is_required and not is_in_rectangle(point, corner, width, height)
+      }
+    }
+  }
+
   if rectangle_fit.refusal(points, width, height) is some(reason) { fail reason }
 
   corner = rectangle_sweep.best_corner(points, width, height)
@@ -64,6 +75,17 @@ pub fn place_disk(points: [Point], diameter: Length) -> Placement<Disk> fails Re
 
   claim if succeeds {
     every i, point in points { result.covered.has(i) or not point.is_required }
+  }
+
+  claim if fails reason { reason.is_true_of_disk(points, diameter) }
+
+  // Nobody is turned away who could have been served.
+  claim if fails {
+    every center: Position {
+      any point in points {
+        point.is_required and not is_in_disk(point, center, diameter)
+      }
+    }
   }
 
   if disk_fit.refusal(points, diameter) is some(reason) { fail reason }

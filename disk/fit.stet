@@ -3,21 +3,27 @@
 // If it can't, then some two or three of them already don't fit. They're found by growing a circle
 // that rests on at most three points, until it's too large or its center serves for all of them.
 
+part proofs/fit
+
 import big { Integer }
 import /position { Position }
-import /refusal { Refusal }
-import /window { Disk, Length, Point, big_gap }
+import /refusal { Refusal, is_required, no_disk_covers }
+import /window { Disk, Length, Point, big_gap, is_in_disk, x_gap, y_gap }
 
 // The smallest circle around a few points, which are all on its border.
 type Circle { support: List<Size>, center: Position }
 
 // Returns the reason why the required points don't fit, or none if they do.
 pub fn refusal(points: [Point], diameter: Length) -> Refusal? {
+  claim if result is some(reason) { reason.is_true_of_disk(points, diameter) }
+
   first = try points.find_where(point => point.is_required)
   var circle = Circle { support: [first], center: Position.at(points[first].x, points[first].y) }
 
   // The circle grows in each pass, so no support comes up twice.
   loop {
+    invariant every i in circle.support { is_required(points, i) }
+
     outlier = try farthest_outside(points, Disk { center: circle.center, diameter })
     if conflict(points, circle.support, outlier, diameter) is some(reason) { return reason }
     circle = grown(points, circle.support, outlier)
@@ -26,6 +32,8 @@ pub fn refusal(points: [Point], diameter: Length) -> Refusal? {
 
 // Returns the required point that the disk misses by most, if it misses any.
 fn farthest_outside(points: [Point], disk: Disk) -> Size? {
+  claim if result is some(i) { is_required(points, i) }
+
   var farthest: Size? = none, greatest = Integer.from_int(0)
   for i, point in points {
     if not point.is_required or disk.covers(point) { continue }
@@ -38,6 +46,9 @@ fn farthest_outside(points: [Point], disk: Disk) -> Size? {
 
 // Returns the outlier and one or two points of the support, if some such group doesn't fit.
 fn conflict(points: [Point], support: [Size], outlier: Size, diameter: Length) -> Refusal? {
+  proved require is_required(points, outlier), every i in support { is_required(points, i) }
+  claim if result is some(reason) { reason.is_true_of_disk(points, diameter) }
+
   for a in support {
     if is_pair_too_large(points[a], points[outlier], diameter) { return :too_far_apart(a, outlier) }
   }
@@ -54,11 +65,16 @@ fn conflict(points: [Point], support: [Size], outlier: Size, diameter: Length) -
 }
 
 fn is_pair_too_large(a: Point, b: Point, diameter: Length) -> Bool {
+  claim if result { no_disk_covers(a, b, b, diameter) }
+
+  proof too_spread_to_cover(a, b, b, 1, 1, 0, diameter)
   distance_squared(a, b).compare(Integer.from_int(diameter).mul_int(diameter)) > 0
 }
 
 // Whether the triangle is acute, and the circle through its corners is larger than the disk.
 fn is_triangle_too_large(a: Point, b: Point, c: Point, diameter: Length) -> Bool {
+  claim if result { no_disk_covers(a, b, c, diameter) }
+
   (share_a, share_b, share_c) = acute_shares(a, b, c) else return false
   whole = share_a.add(share_b).add(share_c)
 
@@ -68,6 +84,7 @@ fn is_triangle_too_large(a: Point, b: Point, c: Point, diameter: Length) -> Bool
     .mul(distance_squared(a, b))
     .add(share_b.mul(share_c).mul(distance_squared(b, c)))
     .add(share_c.mul(share_a).mul(distance_squared(c, a)))
+  proof too_spread_to_cover(a, b, c, share_a.value(), share_b.value(), share_c.value(), diameter)
   across = whole.mul_int(diameter)
   spread.mul_int(4).compare(across.mul(across)) > 0
 }
@@ -75,6 +92,8 @@ fn is_triangle_too_large(a: Point, b: Point, c: Point, diameter: Length) -> Bool
 // Returns the smallest circle around the support and the outlier. That's the largest of the
 // smallest circles around the outlier and one or two of the others.
 fn grown(points: [Point], support: [Size], outlier: Size) -> Circle {
+  claim every i in result.support { i == outlier or support.has(i) }
+
   var circles = List<Circle>()
   equal_shares = [Integer.from_int(1), Integer.from_int(1)]
   for k, b in support {
@@ -92,6 +111,8 @@ fn grown(points: [Point], support: [Size], outlier: Size) -> Circle {
 
 // Returns the circle whose center is the mean of the support, weighted by the shares.
 fn balanced(points: [Point], support: [Size], shares: [Integer]) -> Circle {
+  claim result.support == support
+
   var x = Integer.from_int(0), y = Integer.from_int(0), whole = Integer.from_int(0)
   for k, share in shares {
     x = x.add(share.mul_int(points[support[k]].x))
@@ -112,6 +133,8 @@ fn is_smaller(a: Circle, b: Circle, on_both: Point) -> Bool {
 // Returns the barycentric coordinates of the center of the circle through three points, if their
 // triangle is acute. Otherwise the smallest circle around them rests on just two.
 fn acute_shares(a: Point, b: Point, c: Point) -> (Integer, Integer, Integer)? {
+  claim if result is some((p, q, r)) { p.value() > 0 and q.value() > 0 and r.value() > 0 }
+
   (try corner_share(a, b, c), try corner_share(b, c, a), try corner_share(c, a, b))
 }
 
@@ -122,6 +145,8 @@ fn corner_share(corner: Point, a: Point, b: Point) -> Integer? {
 }
 
 fn distance_squared(a: Point, b: Point) -> Integer {
+  claim result.value() == squared_gap(a, b)
+
   x = Integer.from_i128(i128(a.x) - b.x)
   y = Integer.from_i128(i128(a.y) - b.y)
   x.mul(x).add(y.mul(y))

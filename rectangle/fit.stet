@@ -1,10 +1,12 @@
 // Decides whether a rectangle can cover all of the required points.
 
-import /refusal { Refusal }
+import /refusal { Refusal, is_required }
 import /window { Length, Point }
 
 // Returns the reason why the required points don't fit, or none if they do.
 pub fn refusal(points: [Point], width: Length, height: Length) -> Refusal? {
+  claim if result is some(reason) { reason.is_true_of_rectangle(points, width, height) }
+
   if too_far_apart(points, point => point.x, width) is some((left, right)) {
     return :too_wide(left, right)
   }
@@ -22,6 +24,8 @@ fn too_far_apart(points: [Point], along: pure fn(Point) -> Int, length: Length) 
 
 // Returns the indexes of the least and the greatest required points along an axis.
 pub fn outermost_required(points: [Point], along: pure fn(Point) -> Int) -> (Size, Size)? {
+  claim if result is some((a, b)) { is_required(points, a) and is_required(points, b) }
+
   first = try points.find_where(point => point.is_required)
   var least: Size = first, greatest: Size = first
   for i, point in points {

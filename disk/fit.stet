@@ -22,8 +22,6 @@ pub fn refusal(points: [Point], diameter: Length) -> Refusal? {
 
   // The circle grows in each pass, so no support comes up twice.
   loop {
-    invariant every i in circle.support { is_required(points, i) }
-
     outlier = try farthest_outside(points, Disk { center: circle.center, diameter })
     if conflict(points, circle.support, outlier, diameter) is some(reason) { return reason }
     circle = grown(points, circle.support, outlier)

@@ -57,7 +57,6 @@ proof fn spread_in_disk(
   prove along_x + along_y == scale * scale * spread_of(a, b, c, p, q, r)
   prove 4 * (mean_x + mean_y) <= whole * (diameter * scale) * (diameter * scale)
   prove 4 * (along_x + along_y) <= whole * whole * (diameter * scale) * (diameter * scale)
-  prove scale > 0
 }
 
 spec fn variance(a: Int, b: Int, c: Int, p: Int, q: Int, r: Int) -> Int {

@@ -1,8 +1,8 @@
 // Turns the best spot of a turn into an exact center.
 
 import big { Integer }
-import /position { Position, quotient }
-import /window { Disk, Length, Point }
+import ../position { Position, quotient }
+import ../window { Disk, Length, Point }
 import ./crossing { Crossing }
 import ./turn { Spot }
 

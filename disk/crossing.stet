@@ -10,7 +10,7 @@
 // Floats order the crossings that are well apart, and big integers order the rest.
 
 import big { Integer }
-import /window { Length }
+import ../window { Length }
 
 // Angles are measured in quarter turns from the x axis, along a diamond and not a circle, which
 // keeps their order. One is off by less than 2^-47, because D² - |v|² is exact before it's rounded,

@@ -6,9 +6,9 @@
 part proofs/fit
 
 import big { Integer }
-import /position { Position }
-import /refusal { Refusal, is_required, no_disk_covers }
-import /window { Disk, Length, Point, big_gap, is_in_disk, x_gap, y_gap }
+import ../position { Position }
+import ../refusal { Refusal, is_required, no_disk_covers }
+import ../window { Disk, Length, Point, big_gap, is_in_disk, x_gap, y_gap }
 
 // The smallest circle around a few points, which are all on its border.
 type Circle { support: List<Size>, center: Position }

@@ -1,7 +1,7 @@
 // Finds the best center for a disk.
 
-import /position { Position }
-import /window { Length, Point }
+import ../position { Position }
+import ../window { Length, Point }
 import ./center { center_for }
 import ./sites { Sites }
 import ./survey { Known, Lead, Survey, survey }

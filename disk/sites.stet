@@ -1,7 +1,7 @@
 // Merges the points at each spot into one site, and finds the sites that one disk can cover
 // together.
 
-import /window { Length, Point }
+import ../window { Length, Point }
 
 // `column` is which of the upright strips, each as wide as the disk, holds the site.
 pub data Site { column: Int, x: Int, y: Int, weight: i128, is_required: Bool }

@@ -8,7 +8,7 @@
 // Floats are safe here, since a site that's within rounding of a border is always left in doubt.
 
 import big { Integer }
-import /position { Position }
+import ../position { Position }
 import ./sites { Site, Sites }
 
 // The disk covers every required site at this center, and has at least this total.

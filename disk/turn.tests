@@ -1,4 +1,4 @@
-import /window { Point }
+import ../window { Point }
 
 // Turns a disk of diameter 10 about the origin.
 fn turn(pivot_weight: Int, others: [Point]) -> Spot? {

@@ -3,7 +3,7 @@
 // Points enter and leave only at whole positions, so one position between each two of those stands
 // for all the rest. Positions are therefore counted in halves.
 
-import /window { Length }
+import ../window { Length }
 
 // The positions start..end, in halves.
 pub data Halves { start: i128, end: i128 }

@@ -1,7 +1,7 @@
 // Decides whether a rectangle can cover all of the required points.
 
-import /refusal { Refusal, is_required }
-import /window { Length, Point }
+import ../refusal { Refusal, is_required }
+import ../window { Length, Point }
 
 // Returns the reason why the required points don't fit, or none if they do.
 pub fn refusal(points: [Point], width: Length, height: Length) -> Refusal? {

@@ -3,8 +3,8 @@
 // The rectangle moves from left to right. A tree holds the total that it would cover at each
 // height, and is updated as each point enters or leaves.
 
-import /position { Position }
-import /window { Length, Point }
+import ../position { Position }
+import ../window { Length, Point }
 import ./axis { Axis, Halves, Span, covering }
 import ./fit
 import ./peak_tree { PeakTree }

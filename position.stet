@@ -1,17 +1,31 @@
 // Exact positions. The best place for a window often lies between whole numbers, and may be a
 // single spot that any rounding would miss.
 
+part proofs/position
+
 import big { Integer }
 
 // The position (x_numerator / denominator, y_numerator / denominator).
 pub data Position { x_numerator: Integer, y_numerator: Integer, denominator: Integer }
   where denominator.sign() > 0
 
+// Whether this is the position (x / denominator, y / denominator), in whatever terms.
+pub spec fn Position.is_at(self, x: Int, y: Int, denominator: Int) -> Bool {
+  @x_numerator.value() * denominator == x * @denominator.value()
+    and @y_numerator.value() * denominator == y * @denominator.value()
+}
+
 // Returns the position (x / denominator, y / denominator), in its lowest terms.
 pub fn Position.new(x: Integer, y: Integer, denominator: Integer) -> Position {
   require denominator.sign() > 0
+  claim result.is_at(x.value(), y.value(), denominator.value())
+  claim never panics except ["deep recursion"]
+  claim terminates
 
-  common = denominator.magnitude.gcd(x.magnitude).gcd(y.magnitude).to_integer()
+  of_x = common_divisor(denominator, x)
+  common = common_divisor(of_x, y)
+  proof divides_through(common.value(), of_x.value(), x.value())
+  proof divides_through(common.value(), of_x.value(), denominator.value())
   Position {
     x_numerator: quotient(x, common),
     y_numerator: quotient(y, common),
@@ -22,12 +36,17 @@ pub fn Position.new(x: Integer, y: Integer, denominator: Integer) -> Position {
 // The same as `new`, for numbers of a fixed size.
 pub fn Position.at(x: i128, y: i128, denominator: Int = 1) -> Position {
   require denominator > 0
+  claim result.is_at(x, y, denominator)
 
   Position(Integer.from_i128(x), Integer.from_i128(y), Integer.from_int(denominator))
 }
 
 // Returns x and y, if both are whole numbers that fit in an Int.
 pub fn Position.to_ints(self) -> (Int, Int)? {
+  claim every x: Int {
+    every y: Int { (result == (x, y)) == @is_at(x, y, 1) }
+  }
+
   (try whole(@x_numerator, @denominator), try whole(@y_numerator, @denominator))
 }
 
@@ -46,10 +65,49 @@ pub Position is Shown {
 
 // Divides, and rounds down.
 pub fn quotient(numerator: Integer, denominator: Integer) -> Integer {
+  claim if divides(denominator.value(), numerator.value()) {
+    result.value() * denominator.value() == numerator.value()
+  }
+
   (numerator.div_rem_floor(denominator) else panic("a denominator is never 0")).quotient
 }
 
+// Returns the greatest common divisor, by Euclid's algorithm. The one in `big` has no claims.
+fn common_divisor(positive: Integer, other: Integer) -> Integer {
+  proved require positive.value() > 0
+  claim divides(result.value(), positive.value()) and divides(result.value(), other.value())
+
+  var a = copy other, b = copy positive
+
+  // Both numbers stay sums of multiples of a and b.
+  spec var for_positive = (0, 1)
+  spec var for_other = (1, 0)
+  loop {
+    invariant b.value() > 0
+    invariant positive.value() == for_positive.0 * a.value() + for_positive.1 * b.value()
+    invariant other.value() == for_other.0 * a.value() + for_other.1 * b.value()
+    decreases b.value()
+
+    division = a.div_rem_floor(b) else panic("a remainder of 0 ends the loop")
+    spec times = division.quotient.value()
+    spec for_positive = (for_positive.0 * times + for_positive.1, for_positive.0)
+    spec for_other = (for_other.0 * times + for_other.1, for_other.0)
+    if division.remainder.is_zero() {
+      proof divides_its_multiple(b.value(), for_positive.0)
+      proof divides_its_multiple(b.value(), for_other.0)
+      return b
+    }
+
+    a = replace(edit b, division.remainder)
+  }
+}
+
 fn whole(numerator: Integer, denominator: Integer) -> Int? {
+  proved require denominator.value() > 0
+  claim every n: Int {
+    (result == n) == (numerator.value() == n * denominator.value())
+  }
+
   division = try numerator.div_rem_floor(denominator)
   if division.remainder.is_zero() { division.quotient.to_int() } else { none }
 }
@@ -59,7 +117,9 @@ fn nearest_float(numerator: Integer, denominator: Integer) -> F64 {
 }
 
 fn fraction_text(numerator: Integer, denominator: Integer) -> Text {
-  common = denominator.magnitude.gcd(numerator.magnitude).to_integer()
+  require denominator.sign() > 0
+
+  common = common_divisor(denominator, numerator)
   top = quotient(numerator, common)
   if common == denominator { "{top}" } else { "{top}/{quotient(denominator, common)}" }
 }

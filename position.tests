@@ -3,6 +3,14 @@ test "a position is kept in its lowest terms" {
   expect Position.at(0, 0, 7) == Position.at(0, 0)
 }
 
+type Denominator = Int where it > 0
+
+test "a common factor changes nothing" (x: Int, y: Int, denominator: Denominator, factor: u64) {
+  times = Integer.from_i128(i128(factor) + 1)
+  scaled = Position(times.mul_int(x), times.mul_int(y), times.mul_int(denominator))
+  expect scaled == Position.at(x, y, denominator)
+}
+
 test "each coordinate prints as a whole number or a fraction" {
   expect "{Position.at(7, -2, 2)}" == "(7/2, -1)"
   expect "{Position.at(0, -2, 6)}" == "(0, -1/3)"

@@ -60,13 +60,19 @@ fn allowed(points: [Point], along: pure fn(Point) -> Int, length: Length) -> Hal
 fn sweep(bands: [Band], columns: Axis, row_count: Size) -> Best {
   var totals = PeakTree(row_count), best: Best? = none, entered = 0, left = 0
   for column in 0..columns.stretch_count() {
+    invariant totals.changes <= 2 * (entered + left)
+
     while entered < bands.size and columns.spans[entered].start == column {
+      invariant totals.changes <= 2 * (entered + left)
+
       band = bands[entered]
       totals.add(band.rows.start, band.rows.end, band.weight)
       entered += 1
     }
 
     while left < bands.size and columns.spans[left].end == column {
+      invariant totals.changes <= 2 * (entered + left)
+
       band = bands[left]
       totals.add(band.rows.start, band.rows.end, -i128(band.weight))
       left += 1

@@ -3,6 +3,8 @@
 // Points enter and leave only at whole positions, so one position between each two of those stands
 // for all the rest. Positions are therefore counted in halves.
 
+part proofs/axis
+
 import ../window { Length }
 
 // The positions start..end, in halves.
@@ -12,7 +14,49 @@ pub data Halves { start: i128, end: i128 }
 pub data Span { start: Size, end: Size }
 
 // Stretch k is the positions cuts[k]..cuts[k + 1]. Point i is covered throughout spans[i].
-pub type Axis { cuts: List<i128>, pub readonly spans: List<Span> }
+pub type Axis { pub readonly cuts: List<i128>, pub readonly spans: List<Span> }
+  claim @cuts.size >= 2 and is_rising(@cuts)
+  claim -max_halves <= @cuts[0] and @cuts[@cuts.size - 1] <= max_halves
+  claim every span in @spans { span.start <= span.end < @cuts.size }
+  claim every j, later in @spans {
+    every i in 0..j {
+      @spans[i].start <= later.start and @spans[i].end <= later.end
+    }
+  }
+
+// No position is farther from 0 than this, which is twice a coordinate and a length, and some room.
+const max_halves: i128 = 1 << 66
+
+pub spec fn Halves.is_usable(self) -> Bool { -max_halves <= @start < @end <= max_halves }
+
+pub spec fn Halves.has(self, position: Int) -> Bool { @start <= position < @end }
+
+pub spec fn Span.has(self, stretch: Int) -> Bool { @start <= stretch < @end }
+
+// Whether the rectangle reaches over a coordinate when its low edge is at the position.
+pub spec fn reaches(position: Int, coordinate: Int, length: Int) -> Bool {
+  position <= 2 * coordinate <= position + 2 * length
+}
+
+// The positions that the axis cuts up.
+pub spec fn Axis.allowed(self) -> Halves { Halves { start: @cuts[0], end: @cuts[@cuts.size - 1] } }
+
+pub spec fn Axis.stretch_of(self, position: Int) -> Int {
+  claim if @allowed().has(position) {
+    0 <= result < @cuts.size - 1 and @cuts[result] <= position < @cuts[result + 1]
+  }
+
+  (@cuts.find_where(cut => cut > position) else 0) - 1
+}
+
+// Each coordinate's span has just the stretches in which the rectangle reaches over it.
+pub spec fn Axis.tracks(self, coordinates: [Int], length: Int) -> Bool {
+  @spans.size == coordinates.size and every i, span in @spans {
+    every position in @allowed().start..@allowed().end {
+      span.has(@stretch_of(position)) == reaches(position, coordinates[i], length)
+    }
+  }
+}
 
 // Returns the positions of the rectangle's low edge at which it reaches over a coordinate.
 pub fn covering(coordinate: Int, length: Length) -> Halves {
@@ -22,28 +66,40 @@ pub fn covering(coordinate: Int, length: Length) -> Halves {
 // Cuts up the allowed positions, for points whose coordinates are in rising order.
 pub fn Axis.new(coordinates: [Int], length: Length, allowed: Halves) -> Axis {
   require allowed.start < allowed.end
+  proved require allowed.is_usable(), is_in_order(coordinates)
+  claim result.allowed() == allowed and result.tracks(coordinates, length)
+  claim result.cuts.size <= 2 * coordinates.size + 2
+  claim never panics
+  claim terminates
 
-  var axis = Axis {
-    cuts: [allowed.start],
-    spans: List.filled(coordinates.size, Span { start: 0, end: 0 }),
-  }
+  var cuts: List<i128> = [allowed.start]
+  var spans = List.filled(coordinates.size, Span { start: 0, end: 0 })
 
   // Points enter in the same order as they leave, so this merges two sorted lists.
   var entered = 0
   for i, coordinate in coordinates {
+    invariant i <= entered <= coordinates.size and spans.size == coordinates.size
+    invariant is_cut_up_to(cuts, coordinates, length, allowed, entered, i)
+    invariant has_spans(cuts, spans, coordinates, length, allowed, entered, i)
+
     leaves_at = covering(coordinate, length).end
     while entered < coordinates.size {
+      invariant i <= entered <= coordinates.size and spans.size == coordinates.size
+      invariant is_cut_up_to(cuts, coordinates, length, allowed, entered, i)
+      invariant has_spans(cuts, spans, coordinates, length, allowed, entered, i)
+
       enters_at = covering(coordinates[entered], length).start
       if enters_at > leaves_at { break }
-      axis.spans[entered].start = cut_at(edit axis.cuts, enters_at, allowed)
+      spans[entered].start = cut_at(edit cuts, enters_at, allowed)
       entered += 1
     }
 
-    axis.spans[i].end = cut_at(edit axis.cuts, leaves_at, allowed)
+    spans[i].end = cut_at(edit cuts, leaves_at, allowed)
   }
 
-  _ = cut_at(edit axis.cuts, allowed.end, allowed)
-  axis
+  _ = cut_at(edit cuts, allowed.end, allowed)
+  prove has_spans(cuts, spans, coordinates, length, allowed, entered, entered)
+  Axis { cuts, spans }
 }
 
 // Returns the stretch that starts at the position. What happens before the allowed positions counts
@@ -59,6 +115,11 @@ pub fn Axis.stretch_count(self) -> Size { @cuts.size - 1 }
 // Returns the middle whole position of a stretch, in halves, or its only position if it has no
 // whole one.
 pub fn Axis.middle(self, stretch: Size) -> i128 {
+  require stretch < @stretch_count()
+  claim @allowed().has(result) and @stretch_of(result) == stretch
+  claim if result % 2 != 0 and @allowed().has(result - 1) { @stretch_of(result - 1) < stretch }
+  claim never panics
+
   first_whole = (@cuts[stretch] + 1).floor_div(2)
   last_whole = (@cuts[stretch + 1] - 1).floor_div(2)
   if first_whole > last_whole { return @cuts[stretch] }

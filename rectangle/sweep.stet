@@ -14,9 +14,11 @@ type Band { x: Int, weight: Int, rows: Span }
 
 type Best { total: i128, column: Size, row: Size }
 
-// The required points have to fit. Of equal totals the sweep keeps the first, which is one that a
-// point has just entered unless a penalty has just left. So only penalties lead to half positions.
+// Of equal totals the sweep keeps the first, which is one that a point has just entered unless a
+// penalty has just left. So only penalties lead to half positions.
 pub fn best_corner(points: [Point], width: Length, height: Length) -> Position {
+  proved require fit.fits(points, width, height)
+
   if points.is_empty() { return Position.at(0, 0) }
 
   var weighted = points.filter(point => point.weight != 0)
@@ -41,6 +43,15 @@ pub fn best_corner(points: [Point], width: Length, height: Length) -> Position {
 // Returns the positions along an axis that keep the required points covered. If there are no such
 // points, it returns enough positions to include one that covers nothing.
 fn allowed(points: [Point], along: pure fn(Point) -> Int, length: Length) -> Halves {
+  proved require not points.is_empty()
+  proved require every a in points {
+    every b in points {
+      if a.is_required and b.is_required { along(b) - along(a) <= length }
+    }
+  }
+
+  claim result.is_usable()
+
   if fit.outermost_required(points, along) is some((least, greatest)) {
     return Halves {
       start: covering(along(points[greatest]), length).start,

@@ -3,6 +3,8 @@
 // The rectangle moves from left to right. A tree holds the total that it would cover at each
 // height, and is updated as each point enters or leaves.
 
+part proofs/sweep
+
 import ../position { Position }
 import ../window { Length, Point }
 import ./axis { Axis, Halves, Span, covering }
@@ -69,12 +71,27 @@ fn allowed(points: [Point], along: pure fn(Point) -> Int, length: Length) -> Hal
 }
 
 fn sweep(bands: [Band], columns: Axis, row_count: Size) -> Best {
+  proved require row_count > 0, columns.spans.size == bands.size
+  proved require every band in bands { band.rows.start < band.rows.end <= row_count }
+  claim result.is_best_of(bands, columns.spans, columns.stretch_count(), row_count)
+  claim never panics
+  claim terminates
+
   var totals = PeakTree(row_count), best: Best? = none, entered = 0, left = 0
   for column in 0..columns.stretch_count() {
-    invariant totals.changes <= 2 * (entered + left)
+    invariant holds_bands(totals, bands, left, entered, row_count)
+    invariant every i, span in columns.spans {
+      (i < entered) == (span.start < column) and (i < left) == (span.end < column)
+    }
+
+    invariant (best is none) == (column == 0)
+    invariant if best is some(known) { known.is_best_of(bands, columns.spans, column, row_count) }
 
     while entered < bands.size and columns.spans[entered].start == column {
-      invariant totals.changes <= 2 * (entered + left)
+      invariant holds_bands(totals, bands, left, entered, row_count)
+      invariant every i, span in columns.spans {
+        if i < entered { span.start <= column } else { span.start >= column }
+      }
 
       band = bands[entered]
       totals.add(band.rows.start, band.rows.end, band.weight)
@@ -82,11 +99,21 @@ fn sweep(bands: [Band], columns: Axis, row_count: Size) -> Best {
     }
 
     while left < bands.size and columns.spans[left].end == column {
-      invariant totals.changes <= 2 * (entered + left)
+      invariant holds_bands(totals, bands, left, entered, row_count)
+      invariant every i, span in columns.spans {
+        if i < left { span.end <= column } else { span.end >= column }
+      }
 
       band = bands[left]
       totals.add(band.rows.start, band.rows.end, -i128(band.weight))
       left += 1
+    }
+
+    prove every i, span in columns.spans { span.has(column) == (left <= i < entered) }
+    prove every row in 0..row_count {
+      totals.at(row) == cell_total(bands, columns.spans, column, row, bands.size)
+    } by {
+      cell_has_a_run(bands, columns.spans, column, row, left, entered, bands.size)
     }
 
     if best is some(known) and known.total >= totals.peak() { continue }

@@ -8,7 +8,7 @@ import ./position
 import ./rectangle/fit as rectangle_fit
 import ./rectangle/sweep as rectangle_sweep
 import ./refusal
-import ./window { adds_up, is_in_disk, is_in_rectangle }
+import ./window { adds_up, is_allowed_corner, is_in_disk, is_in_rectangle, weight_in_rectangle }
 
 pub type Point = window.Point
 pub type Length = window.Length
@@ -38,6 +38,16 @@ pub fn place_rectangle(points: [Point], width: Length, height: Length) -> Placem
     every i, point in points { result.covered.has(i) or not point.is_required }
   }
 
+  // No corner that covers the required points has a greater total.
+  claim if succeeds {
+    every corner: Position {
+      if is_allowed_corner(points, corner, width, height) {
+        weight_in_rectangle(points, corner, width, height) <= result.total
+      }
+    }
+  }
+
+  claim if succeeds and points.all(point => point.weight >= 0) { result.window.corner.is_whole() }
   claim if fails reason { reason.is_true_of_rectangle(points, width, height) }
 
   // Nobody is turned away who could have been served.
@@ -49,15 +59,14 @@ pub fn place_rectangle(points: [Point], width: Length, height: Length) -> Placem
     }
   }
 
+  // The recursions are in `big`, which halves very long numbers to multiply and divide them.
+  claim never panics except ["deep recursion"]
+  claim terminates
+
   if rectangle_fit.refusal(points, width, height) is some(reason) { fail reason }
 
   corner = rectangle_sweep.best_corner(points, width, height)
-  rectangle = Rectangle { corner, width, height }
-  if points.any(point => point.is_required and not rectangle.covers(point)) {
-    panic("the sweep only tries corners that cover the required points")
-  }
-
-  rectangle.tally(points)
+  Rectangle { corner, width, height }.tally(points)
 }
 
 // Returns a placement of a disk that covers every required point, and that no other such placement

@@ -15,6 +15,11 @@ pub spec fn Position.is_at(self, x: Int, y: Int, denominator: Int) -> Bool {
     and @y_numerator.value() * denominator == y * @denominator.value()
 }
 
+pub spec fn Position.is_whole(self) -> Bool {
+  @x_numerator.value() % @denominator.value() == 0
+    and @y_numerator.value() % @denominator.value() == 0
+}
+
 // Returns the position (x / denominator, y / denominator), in its lowest terms.
 pub fn Position.new(x: Integer, y: Integer, denominator: Integer) -> Position {
   require denominator.sign() > 0

@@ -39,6 +39,16 @@ pub spec fn is_in_disk(point: Point, center: Position, diameter: Int) -> Bool {
   4 * (x * x + y * y) <= across * across
 }
 
+pub spec fn is_allowed_corner(points: [Point], corner: Position, width: Int, height: Int) -> Bool {
+  every point in points {
+    is_in_rectangle(point, corner, width, height) or not point.is_required
+  }
+}
+
+pub spec fn weight_in_rectangle(points: [Point], corner: Position, width: Int, height: Int) -> Int {
+  points.sum(point => if is_in_rectangle(point, corner, width, height) { point.weight } else { 0 })
+}
+
 // Whether the point is inside the rectangle or on its border.
 pub fn Rectangle.covers(self, point: Point) -> Bool {
   claim result == is_in_rectangle(point, @corner, @width, @height)
@@ -96,6 +106,8 @@ pub fn Rectangle.tally(self, points: [Point]) -> Placement<Rectangle> {
     result.covered.has(i) == is_in_rectangle(point, @corner, @width, @height)
   }
 
+  claim result.total == weight_in_rectangle(points, @corner, @width, @height)
+
   (covered, total) = add_up(points, point => @covers(point))
   Placement { window: self, covered, total }
 }
@@ -122,9 +134,12 @@ pub spec fn adds_up(points: [Point], covered: [Size], total: Int) -> Bool {
 fn add_up(points: [Point], is_covered: pure fn(Point) -> Bool) -> (List<Size>, i128) {
   claim adds_up(points, result.0, result.1)
   claim every i, point in points { result.0.has(i) == is_covered(point) }
+  claim result.1 == points.sum(point => if is_covered(point) { point.weight } else { 0 })
 
   var covered = List<Size>(), total: i128 = 0
   for i, point in points {
+    invariant total == points[..i].sum(done => if is_covered(done) { done.weight } else { 0 })
+
     if is_covered(point) {
       covered.push(i)
       total += point.weight

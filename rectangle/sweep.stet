@@ -3,11 +3,11 @@
 // The rectangle moves from left to right. A tree holds the total that it would cover at each
 // height, and is updated as each point enters or leaves.
 
-part proofs/sweep
+part proofs/corner, proofs/sweep
 
 import ../position { Position }
-import ../window { Length, Point }
-import ./axis { Axis, Halves, Span, covering }
+import ../window { Length, Point, is_allowed_corner, is_in_rectangle, weight_in_rectangle }
+import ./axis { Axis, Halves, Span, covering, reaches }
 import ./fit
 import ./peak_tree { PeakTree }
 
@@ -20,15 +20,70 @@ type Best { total: i128, column: Size, row: Size }
 // penalty has just left. So only penalties lead to half positions.
 pub fn best_corner(points: [Point], width: Length, height: Length) -> Position {
   proved require fit.fits(points, width, height)
+  claim is_allowed_corner(points, result, width, height)
+  claim every other: Position {
+    if is_allowed_corner(points, other, width, height) {
+      weight_in_rectangle(points, other, width, height)
+        <= weight_in_rectangle(points, result, width, height)
+    }
+  }
+
+  claim if points.all(point => point.weight >= 0) { result.is_whole() }
 
   if points.is_empty() { return Position.at(0, 0) }
 
+  across = allowed(points, point => point.x, width)
+  up = allowed(points, point => point.y, height)
+  (x, y) = best_halves(points, width, height, across, up)
+  corner = Position.at(x, y, 2)
+  proof best_of_halves_is_best(points, width, height, across, up, x, y, corner)
+  proof if points.all(point => point.weight >= 0) {
+    first_best_is_whole(points, width, height, across, up, x, y, corner)
+  }
+
+  corner
+}
+
+// Returns the x and y of the best corner among these positions, in halves.
+fn best_halves(
+  points: [Point],
+  width: Length,
+  height: Length,
+  across: Halves,
+  up: Halves,
+) -> (i128, i128) {
+  proved require across.is_usable(), up.is_usable()
+  claim is_best_in(points, width, height, across, up, result.0, result.1)
+
   var weighted = points.filter(point => point.weight != 0)
   weighted.sort_by_int(point => point.y)
-  rows = Axis(weighted.map(point => point.y), height, allowed(points, point => point.y, height))
+  rows = Axis(weighted.map(point => point.y), height, up)
+  bands = bands_of(weighted, rows)
+  columns = Axis(bands.map(band => band.x), width, across)
+  prove every x in across.start..across.end {
+    every y in up.start..up.end {
+      total_at(points, width, height, x, y)
+        == cell_total(bands, columns.spans, columns.stretch_of(x), rows.stretch_of(y), bands.size)
+    }
+  } by {
+    cell_has_its_points(points, weighted, bands, columns, rows, width, height, x, y)
+  }
+
+  best = sweep(bands, columns, rows.stretch_count())
+  (columns.middle(best.column), rows.middle(best.row))
+}
+
+// Returns a band for each point that some row reaches, from left to right.
+fn bands_of(points: [Point], rows: Axis) -> List<Band> {
+  proved require rows.spans.size == points.size
+  claim is_permutation(result, unsorted_bands(points, rows.spans, points.size))
+  claim result.sorted((a, b) => a.x < b.x)
+  claim every band in result { band.rows.start < band.rows.end < rows.cuts.size }
 
   var bands = List<Band>()
-  for i, point in weighted {
+  for i, point in points {
+    invariant bands == unsorted_bands(points, rows.spans, i)
+
     span = rows.spans[i]
     if span.start < span.end {
       bands.push(Band { x: point.x, weight: point.weight, rows: span })
@@ -36,10 +91,7 @@ pub fn best_corner(points: [Point], width: Length, height: Length) -> Position {
   }
 
   bands.sort_by_int(band => band.x)
-  columns = Axis(bands.map(band => band.x), width, allowed(points, point => point.x, width))
-
-  best = sweep(bands, columns, rows.stretch_count())
-  Position.at(columns.middle(best.column), rows.middle(best.row), 2)
+  bands
 }
 
 // Returns the positions along an axis that keep the required points covered. If there are no such
@@ -52,7 +104,7 @@ fn allowed(points: [Point], along: pure fn(Point) -> Int, length: Length) -> Hal
     }
   }
 
-  claim result.is_usable()
+  claim result.is_usable() and is_enough(result, points, along, length)
 
   if fit.outermost_required(points, along) is some((least, greatest)) {
     return Halves {

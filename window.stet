@@ -32,17 +32,24 @@ pub spec fn is_in_rectangle(point: Point, corner: Position, width: Int, height: 
     and 0 <= y_gap(point, corner) <= height * corner.denominator.value()
 }
 
+// The square of the distance, times the square of the position's denominator.
+pub spec fn scaled_gap_squared(point: Point, from: Position) -> Int {
+  x_gap(point, from) * x_gap(point, from) + y_gap(point, from) * y_gap(point, from)
+}
+
 pub spec fn is_in_disk(point: Point, center: Position, diameter: Int) -> Bool {
-  x = x_gap(point, center)
-  y = y_gap(point, center)
   across = diameter * center.denominator.value()
-  4 * (x * x + y * y) <= across * across
+  4 * scaled_gap_squared(point, center) <= across * across
 }
 
 pub spec fn is_allowed_corner(points: [Point], corner: Position, width: Int, height: Int) -> Bool {
   every point in points {
     is_in_rectangle(point, corner, width, height) or not point.is_required
   }
+}
+
+pub spec fn is_allowed_center(points: [Point], center: Position, diameter: Int) -> Bool {
+  every point in points { is_in_disk(point, center, diameter) or not point.is_required }
 }
 
 pub spec fn weight_in_rectangle(points: [Point], corner: Position, width: Int, height: Int) -> Int {
@@ -65,6 +72,11 @@ pub fn Rectangle.covers(self, point: Point) -> Bool {
 // Below this, four times a sum of two squares fits in an i128.
 const square_limit: i128 = 1 << 62
 
+pub proof fn square_is_limited(n: Int, limit: Int) {
+  require -limit <= n <= limit
+  claim n * n <= limit * limit
+}
+
 // Whether the point is inside the disk or on its border.
 pub fn Disk.covers(self, point: Point) -> Bool {
   claim result == is_in_disk(point, @center, @diameter)
@@ -72,6 +84,8 @@ pub fn Disk.covers(self, point: Point) -> Bool {
   if small_gap(point, @center) is some((x, y, scale)) {
     across = i128(@diameter) * scale
     if across < square_limit and x.abs() < square_limit and y.abs() < square_limit {
+      proof square_is_limited(x, square_limit - 1)
+      proof square_is_limited(y, square_limit - 1)
       return 4 * (x * x + y * y) <= across * across
     }
   }

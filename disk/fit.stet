@@ -8,32 +8,70 @@ part proofs/fit
 import big { Integer }
 import ../position { Position }
 import ../refusal { Refusal, is_required, no_disk_covers }
-import ../window { Disk, Length, Point, big_gap, is_in_disk, x_gap, y_gap }
+import ../window {
+  Disk, Length, Point, is_allowed_center, is_in_disk, scaled_gap_squared, x_gap, y_gap,
+}
+import ./circle {
+  Circle, Sides, acute_shares, distance_squared, fineness, groups_fit, rank_is_limited,
+  scaled_distance_squared, sides_of, spread_about, squared_gap,
+}
 
-// The smallest circle around a few points, which are all on its border.
-type Circle { support: List<Size>, center: Position }
+// Some center covers all of the required points.
+pub spec fn fits(points: [Point], diameter: Int) -> Bool {
+  any center: Position { is_allowed_center(points, center, diameter) }
+}
 
 // Returns the reason why the required points don't fit, or none if they do.
 pub fn refusal(points: [Point], diameter: Length) -> Refusal? {
   claim if result is some(reason) { reason.is_true_of_disk(points, diameter) }
+  claim if result is none { fits(points, diameter) }
+  claim never panics except ["deep recursion"]
+  claim terminates
 
+  proof fits_if_none_is_required(points, diameter)
   first = try points.find_where(point => point.is_required)
-  var circle = Circle { support: [first], center: Position.at(points[first].x, points[first].y) }
-
-  // The circle grows in each pass, so no support comes up twice.
+  var circle = Circle.at_point(points, first)
   loop {
-    outlier = try farthest_outside(points, Disk { center: circle.center, diameter })
+    invariant circle.is_smallest(points) and circle.fits(points, diameter)
+    invariant every i in circle.support { is_required(points, i) }
+    invariant circle.rank(points) <= diameter * diameter * fineness() by {
+      rank_is_limited(circle, points, diameter)
+    }
+
+    decreases diameter * diameter * fineness() - circle.rank(points)
+
+    // In its lowest terms, a center seldom needs big integers.
+    Position { x_numerator, y_numerator, denominator } = circle.center
+    disk = Disk { center: Position(x_numerator, y_numerator, denominator), diameter }
+    outlier = farthest_outside(points, disk) else {
+      prove is_allowed_center(points, disk.center, diameter)
+      return none
+    }
+
     if conflict(points, circle.support, outlier, diameter) is some(reason) { return reason }
-    circle = grown(points, circle.support, outlier)
+    proof terms_do_not_matter(points[outlier], disk.center, circle.center, diameter)
+    circle = circle.grown(points, outlier)
   }
 }
 
 // Returns the required point that the disk misses by most, if it misses any.
 fn farthest_outside(points: [Point], disk: Disk) -> Size? {
-  claim if result is some(i) { is_required(points, i) }
+  claim if result is some(i) {
+    is_required(points, i) and not is_in_disk(points[i], disk.center, disk.diameter)
+  }
+
+  claim if result is none { is_allowed_center(points, disk.center, disk.diameter) }
 
   var farthest: Size? = none, greatest = Integer.from_int(0)
   for i, point in points {
+    invariant if farthest is some(at) {
+      is_required(points, at) and not is_in_disk(points[at], disk.center, disk.diameter)
+    }
+
+    invariant if farthest is none {
+      greatest.value() == 0 and is_allowed_center(points[..i], disk.center, disk.diameter)
+    }
+
     if not point.is_required or disk.covers(point) { continue }
     distance = scaled_distance_squared(point, disk.center)
     if distance.compare(greatest) > 0 { (farthest, greatest) = (i, distance) }
@@ -46,6 +84,7 @@ fn farthest_outside(points: [Point], disk: Disk) -> Size? {
 fn conflict(points: [Point], support: [Size], outlier: Size, diameter: Length) -> Refusal? {
   proved require is_required(points, outlier), every i in support { is_required(points, i) }
   claim if result is some(reason) { reason.is_true_of_disk(points, diameter) }
+  claim if result is none { groups_fit(points, support, outlier, diameter) }
 
   for a in support {
     if is_pair_too_large(points[a], points[outlier], diameter) { return :too_far_apart(a, outlier) }
@@ -64,6 +103,7 @@ fn conflict(points: [Point], support: [Size], outlier: Size, diameter: Length) -
 
 fn is_pair_too_large(a: Point, b: Point, diameter: Length) -> Bool {
   claim if result { no_disk_covers(a, b, b, diameter) }
+  claim result == (squared_gap(a, b) > diameter * diameter)
 
   proof too_spread_to_cover(a, b, b, 1, 1, 0, diameter)
   distance_squared(a, b).compare(Integer.from_int(diameter).mul_int(diameter)) > 0
@@ -72,6 +112,7 @@ fn is_pair_too_large(a: Point, b: Point, diameter: Length) -> Bool {
 // Whether the triangle is acute, and the circle through its corners is larger than the disk.
 fn is_triangle_too_large(a: Point, b: Point, c: Point, diameter: Length) -> Bool {
   claim if result { no_disk_covers(a, b, c, diameter) }
+  claim result or sides_of(a, b, c).fits_if_acute(diameter)
 
   (share_a, share_b, share_c) = acute_shares(a, b, c) else return false
   whole = share_a.add(share_b).add(share_c)
@@ -82,76 +123,17 @@ fn is_triangle_too_large(a: Point, b: Point, c: Point, diameter: Length) -> Bool
     .mul(distance_squared(a, b))
     .add(share_b.mul(share_c).mul(distance_squared(b, c)))
     .add(share_c.mul(share_a).mul(distance_squared(c, a)))
+  prove spread.value()
+    == sides_of(a, b, c).spread(share_a.value(), share_b.value(), share_c.value())
   proof too_spread_to_cover(a, b, c, share_a.value(), share_b.value(), share_c.value(), diameter)
+  proof spread_of_center(
+    sides_of(a, b, c),
+    share_a.value(),
+    share_b.value(),
+    share_c.value(),
+    diameter,
+  )
   across = whole.mul_int(diameter)
+  prove across.value() == (share_a.value() + share_b.value() + share_c.value()) * diameter
   spread.mul_int(4).compare(across.mul(across)) > 0
-}
-
-// Returns the smallest circle around the support and the outlier. That's the largest of the
-// smallest circles around the outlier and one or two of the others.
-fn grown(points: [Point], support: [Size], outlier: Size) -> Circle {
-  claim every i in result.support { i == outlier or support.has(i) }
-
-  var circles = List<Circle>()
-  equal_shares = [Integer.from_int(1), Integer.from_int(1)]
-  for k, b in support {
-    circles.push(balanced(points, [b, outlier], equal_shares))
-    for a in support[..k] {
-      (share_a, share_b, share_c) =
-        acute_shares(points[a], points[b], points[outlier]) else continue
-      circles.push(balanced(points, [a, b, outlier], [share_a, share_b, share_c]))
-    }
-  }
-
-  circles.sort_with((a, b) => is_smaller(a, b, points[outlier]))
-  circles.pop() else panic("a support is never empty")
-}
-
-// Returns the circle whose center is the mean of the support, weighted by the shares.
-fn balanced(points: [Point], support: [Size], shares: [Integer]) -> Circle {
-  claim result.support == support
-
-  var x = Integer.from_int(0), y = Integer.from_int(0), whole = Integer.from_int(0)
-  for k, share in shares {
-    x = x.add(share.mul_int(points[support[k]].x))
-    y = y.add(share.mul_int(points[support[k]].y))
-    whole = whole.add(share)
-  }
-
-  Circle { support, center: Position(x, y, whole) }
-}
-
-// Compares two circles that pass through the same point.
-fn is_smaller(a: Circle, b: Circle, on_both: Point) -> Bool {
-  size_a = scaled_distance_squared(on_both, a.center).mul(b.center.denominator.pow(2))
-  size_b = scaled_distance_squared(on_both, b.center).mul(a.center.denominator.pow(2))
-  size_a.compare(size_b) < 0
-}
-
-// Returns the barycentric coordinates of the center of the circle through three points, if their
-// triangle is acute. Otherwise the smallest circle around them rests on just two.
-fn acute_shares(a: Point, b: Point, c: Point) -> (Integer, Integer, Integer)? {
-  claim if result is some((p, q, r)) { p.value() > 0 and q.value() > 0 and r.value() > 0 }
-
-  (try corner_share(a, b, c), try corner_share(b, c, a), try corner_share(c, a, b))
-}
-
-fn corner_share(corner: Point, a: Point, b: Point) -> Integer? {
-  opposite = distance_squared(a, b)
-  share = opposite.mul(distance_squared(corner, a).add(distance_squared(corner, b)).sub(opposite))
-  if share.sign() > 0 { share } else { none }
-}
-
-fn distance_squared(a: Point, b: Point) -> Integer {
-  claim result.value() == squared_gap(a, b)
-
-  x = Integer.from_i128(i128(a.x) - b.x)
-  y = Integer.from_i128(i128(a.y) - b.y)
-  x.mul(x).add(y.mul(y))
-}
-
-// Returns the square of the distance times the square of the position's denominator.
-fn scaled_distance_squared(point: Point, from: Position) -> Integer {
-  (x, y) = big_gap(point, from)
-  x.mul(x).add(y.mul(y))
 }

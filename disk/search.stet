@@ -3,12 +3,14 @@
 import ../position { Position }
 import ../window { Length, Point }
 import ./center { center_for }
+import ./fit
 import ./sites { Sites }
 import ./survey { Known, Lead, Survey, survey }
 import ./turn { Spot, best_spot }
 
-// The required points have to fit.
 pub fn best_center(points: [Point], diameter: Length) -> Position {
+  proved require fit.fits(points, diameter)
+
   sites = Sites(points, diameter)
   if not sites.all.any(site => site.is_wanted()) { return clear_of(points, diameter) }
 

@@ -1,7 +1,6 @@
 import random
 import ../tests/samples { scattered }
 import ../window { Disk }
-import ./fit
 
 // The survey settles most small cases by itself, so this also makes the turns that it would skip.
 fn expect_same_as_every_turn(points: [Point], diameter: Length) {

@@ -2,20 +2,12 @@
 
 part of fit
 
-spec fn squared_gap(a: Point, b: Point) -> Int {
-  (a.x - b.x) * (a.x - b.x) + (a.y - b.y) * (a.y - b.y)
-}
-
-// The variance of the points, weighted by p, q and r, times the square of p + q + r.
-spec fn spread_of(a: Point, b: Point, c: Point, p: Int, q: Int, r: Int) -> Int {
-  p * q * squared_gap(a, b) + q * r * squared_gap(b, c) + r * p * squared_gap(c, a)
-}
-
 // However the points are weighted, their variance is at most their mean squared distance from any
 // center. So it can't be more than the square of the radius of a disk that covers them.
 proof fn too_spread_to_cover(a: Point, b: Point, c: Point, p: Int, q: Int, r: Int, diameter: Int) {
   require p >= 0, q >= 0, r >= 0
-  claim if 4 * spread_of(a, b, c, p, q, r) > ((p + q + r) * diameter) * ((p + q + r) * diameter) {
+  claim if 4 * sides_of(a, b, c).spread(p, q, r)
+      > ((p + q + r) * diameter) * ((p + q + r) * diameter) {
     no_disk_covers(a, b, c, diameter)
   }
 
@@ -23,7 +15,7 @@ proof fn too_spread_to_cover(a: Point, b: Point, c: Point, p: Int, q: Int, r: In
     if is_in_disk(a, center, diameter)
         and is_in_disk(b, center, diameter)
         and is_in_disk(c, center, diameter) {
-      4 * spread_of(a, b, c, p, q, r) <= ((p + q + r) * diameter) * ((p + q + r) * diameter)
+      4 * sides_of(a, b, c).spread(p, q, r) <= ((p + q + r) * diameter) * ((p + q + r) * diameter)
     }
   } by {
     spread_in_disk(a, b, c, p, q, r, center, diameter)
@@ -44,32 +36,94 @@ proof fn spread_in_disk(
   require is_in_disk(a, center, diameter),
     is_in_disk(b, center, diameter),
     is_in_disk(c, center, diameter)
-  claim 4 * spread_of(a, b, c, p, q, r) <= ((p + q + r) * diameter) * ((p + q + r) * diameter)
+  claim 4 * sides_of(a, b, c).spread(p, q, r) <= ((p + q + r) * diameter) * ((p + q + r) * diameter)
 
   scale = center.denominator.value()
   whole = p + q + r
-  along_x = variance(x_gap(a, center), x_gap(b, center), x_gap(c, center), p, q, r)
-  along_y = variance(y_gap(a, center), y_gap(b, center), y_gap(c, center), p, q, r)
-  mean_x = mean_square(x_gap(a, center), x_gap(b, center), x_gap(c, center), p, q, r)
-  mean_y = mean_square(y_gap(a, center), y_gap(b, center), y_gap(c, center), p, q, r)
-  variance_is_least(x_gap(a, center), x_gap(b, center), x_gap(c, center), p, q, r)
-  variance_is_least(y_gap(a, center), y_gap(b, center), y_gap(c, center), p, q, r)
-  prove along_x + along_y == scale * scale * spread_of(a, b, c, p, q, r)
-  prove 4 * (mean_x + mean_y) <= whole * (diameter * scale) * (diameter * scale)
-  prove 4 * (along_x + along_y) <= whole * whole * (diameter * scale) * (diameter * scale)
+  across = diameter * scale
+  mean = p * scaled_gap_squared(a, center)
+    + q * scaled_gap_squared(b, center)
+    + r * scaled_gap_squared(c, center)
+  spread_about(a, b, c, p, q, r, center)
+  prove sides_of(a, b, c).spread(p, q, r) * (scale * scale) <= whole * mean
+  mul_monotonic(4 * scaled_gap_squared(a, center), across * across, p)
+  mul_monotonic(4 * scaled_gap_squared(b, center), across * across, q)
+  mul_monotonic(4 * scaled_gap_squared(c, center), across * across, r)
+  mul_monotonic(4 * mean, whole * (across * across), whole)
+  cancel(
+    4 * sides_of(a, b, c).spread(p, q, r),
+    (whole * diameter) * (whole * diameter),
+    scale * scale,
+  )
 }
 
-spec fn variance(a: Int, b: Int, c: Int, p: Int, q: Int, r: Int) -> Int {
-  p * q * (a - b) * (a - b) + q * r * (b - c) * (b - c) + r * p * (c - a) * (c - a)
+// With the shares of its center, an acute triangle's variance is the square of its circle's radius.
+proof fn spread_of_center(sides: Sides, p: Int, q: Int, r: Int, diameter: Int) {
+  require sides.has_shares(p, q, r), sides.is_acute()
+  claim if 4 * sides.spread(p, q, r) <= ((p + q + r) * diameter) * ((p + q + r) * diameter) {
+    sides.fits_if_acute(diameter)
+  }
+
+  prove sides.spread(p, q, r) == sides.product() * sides.whole()
+
+  cancel(4 * sides.product(), diameter * diameter * sides.whole(), sides.whole())
 }
 
-spec fn mean_square(a: Int, b: Int, c: Int, p: Int, q: Int, r: Int) -> Int {
-  p * a * a + q * b * b + r * c * c
+proof fn fits_if_none_is_required(points: [Point], diameter: Int) {
+  claim points.any(point => point.is_required) or fits(points, diameter)
+
+  zero = Integer.from_int(0)
+  origin = Position { x_numerator: zero, y_numerator: zero, denominator: Integer.from_int(1) }
+  prove points.any(point => point.is_required) or is_allowed_center(points, origin, diameter)
 }
 
-proof fn variance_is_least(a: Int, b: Int, c: Int, p: Int, q: Int, r: Int) {
-  claim variance(a, b, c, p, q, r) <= (p + q + r) * mean_square(a, b, c, p, q, r)
+proof fn terms_do_not_matter(point: Point, a: Position, b: Position, diameter: Int) {
+  require a.is_at(b.x_numerator.value(), b.y_numerator.value(), b.denominator.value())
+  claim is_in_disk(point, a, diameter) == is_in_disk(point, b, diameter)
 
-  mean = p * a + q * b + r * c
-  prove variance(a, b, c, p, q, r) + mean * mean == (p + q + r) * mean_square(a, b, c, p, q, r)
+  (under_a, under_b) = (a.denominator.value(), b.denominator.value())
+  prove x_gap(point, a) * under_b == x_gap(point, b) * under_a
+  prove y_gap(point, a) * under_b == y_gap(point, b) * under_a
+  scaled_alike(
+    x_gap(point, a),
+    y_gap(point, a),
+    under_a,
+    x_gap(point, b),
+    y_gap(point, b),
+    under_b,
+    diameter,
+  )
+}
+
+proof fn scaled_alike(
+  x_a: Int,
+  y_a: Int,
+  under_a: Int,
+  x_b: Int,
+  y_b: Int,
+  under_b: Int,
+  diameter: Int,
+) {
+  require under_a > 0, under_b > 0, x_a * under_b == x_b * under_a, y_a * under_b == y_b * under_a
+  claim (4 * (x_a * x_a + y_a * y_a) <= (diameter * under_a) * (diameter * under_a))
+    == (4 * (x_b * x_b + y_b * y_b) <= (diameter * under_b) * (diameter * under_b))
+
+  prove (x_a * under_b) * (x_a * under_b) == (x_b * under_a) * (x_b * under_a)
+  prove (y_a * under_b) * (y_a * under_b) == (y_b * under_a) * (y_b * under_a)
+
+  cancel(
+    4 * (x_a * x_a + y_a * y_a),
+    (diameter * under_a) * (diameter * under_a),
+    under_b * under_b,
+  )
+  cancel(
+    4 * (x_b * x_b + y_b * y_b),
+    (diameter * under_b) * (diameter * under_b),
+    under_a * under_a,
+  )
+}
+
+proof fn cancel(a: Int, b: Int, factor: Int) {
+  require factor > 0
+  claim (a * factor <= b * factor) == (a <= b)
 }

@@ -100,6 +100,7 @@ pub fn place_disk(points: [Point], diameter: Length) -> Placement<Disk> fails Re
   // Required points that can't fit are always refused. The test for that is proved to end without a
   // panic, and nothing else runs unless they fit.
   claim fails == not disk_fit.fits(points, diameter)
+  claim terminates
 
   if disk_fit.refusal(points, diameter) is some(reason) { fail reason }
 

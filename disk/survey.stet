@@ -23,6 +23,9 @@ pub data Survey { known: Known?, leads: List<Lead> }
 // As a share of the first square's size, this is some hundred times any rounding error.
 const relative_margin = 1e-13
 
+// After this many splits a square is smaller than the margin, so another would settle nothing.
+const max_splits = 44
+
 // A site, at its offset from the middle of all the sites.
 type Mark { x: F64, y: F64, weight: i128, is_required: Bool, site: Size }
 
@@ -48,19 +51,18 @@ pub fn survey(sites: Sites) -> Survey {
   })
 
   // A power of two keeps the middle of every square exact, and whole while that's possible.
-  radius = F64(sites.diameter) / 2.0
-  var half = 1.0
-  while half < F64(max(reach_x, reach_y)) + radius { half *= 2.0 }
-
+  half = F64(power_of_two_from(max(reach_x, reach_y) + sites.diameter.ceil_div(2)))
   var search = Search {
-    radius,
+    radius: F64(sites.diameter) / 2.0,
     margin: half * relative_margin,
     required_count: sites.required_count,
     best: none,
     bounds: List.filled(marks.size, none),
   }
 
-  if search.square(0.0, 0.0, half, Sum {}, marks) is some(whole) { search.explore(whole) }
+  if search.square(0.0, 0.0, half, Sum {}, marks) is some(whole) {
+    search.explore(whole, max_splits)
+  }
 
   var leads = List<Lead>()
   for site, entry in search.bounds {
@@ -81,13 +83,21 @@ fn middle_and_reach(numbers: [Int]) -> (i128, i128) {
   (middle, greatest - middle)
 }
 
-// allow(may-not-terminate): It's at most 44 deep, since no square within the margin is split.
-fn Search.explore(edit self, square: Square) {
+// Returns the first power of two that's at least as large as the number.
+fn power_of_two_from(number: i128) -> i128 {
+  var power: i128 = 1
+  while power < number { power *= 2 }
+  power
+}
+
+fn Search.explore(edit self, square: Square, splits_left: Size) {
+  decreases splits_left
+
   if @is_beaten(square.bound) { return }
   @try_middle(square)
   if @is_beaten(square.bound) { return }
 
-  if not @is_worth_splitting(square) {
+  if splits_left == 0 or not @is_worth_splitting(square) {
     for mark in square.doubtful {
       @bounds[mark.site] = max(square.bound, @bounds[mark.site] else square.bound)
     }
@@ -103,7 +113,7 @@ fn Search.explore(edit self, square: Square) {
   )
 
   quarters.sort_by(quarter => -quarter.bound)
-  for quarter in quarters { @explore(quarter) }
+  for quarter in quarters { @explore(quarter, splits_left - 1) }
 }
 
 fn Search.is_beaten(self, bound: i128) -> Bool { @best is some(best) and best.total >= bound }
@@ -112,7 +122,7 @@ fn Search.is_beaten(self, bound: i128) -> Bool { @best is some(best) and best.to
 // it further would cost about as much as its turn, which visits every site nearby.
 fn Search.is_worth_splitting(self, square: Square) -> Bool {
   nearby = F64(square.sure.count + square.doubtful.size)
-  square.half > @margin and square.half * nearby * 4.0 > @radius
+  square.half * nearby * 4.0 > @radius
 }
 
 // Returns a square inside one with these sure and doubtful sites, or none if it misses a required
@@ -168,8 +178,8 @@ fn Sum.add_if(edit self, is_counted: Bool, mark: Mark) {
   @required_count += Int(is_counted & mark.is_required)
 }
 
-// The margin keeps every square's half above 2^-44, so a middle is a whole number of these parts.
-const parts_per_unit = 1 << 44
+// The first square's half is at least 1, so a middle is a whole number of these parts.
+const parts_per_unit = 1 << max_splits
 
 fn Middle.position(self, origin_x: i128, origin_y: i128) -> Position {
   Position(in_parts(origin_x, @x), in_parts(origin_y, @y), Integer.from_int(parts_per_unit))

@@ -36,11 +36,12 @@ pub fn best_spot(pivot: Site, sites: Sites) -> Spot? {
 
     // At this moment, the neighbors that are entering and those that are leaving are all covered.
     var on_border = copy cover
-    while next < events.size and compare(events[next].crossing, now, sites.diameter) == 0 {
+    loop {
       event = events[next]
       cover.add(event.change, -event.crossing.way.sign)
       if event.crossing.way == :enters { on_border.add(event.change) }
       next += 1
+      if next == events.size or compare(events[next].crossing, now, sites.diameter) != 0 { break }
     }
 
     if improves(cover, best, sites) {

@@ -91,6 +91,7 @@ fn power_of_two_from(number: i128) -> i128 {
 }
 
 fn Search.explore(edit self, square: Square, splits_left: Size) {
+  require splits_left <= max_splits
   decreases splits_left
 
   if @is_beaten(square.bound) { return }

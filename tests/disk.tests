@@ -73,6 +73,10 @@ fn expect_best(points: [Point], diameter: Length, model_bits: Size) {
 
   expect best.total == wanted
   for i, point in points { expect best.covered.has(i) or not point.is_required }
+
+  // The model for crowds has to agree too, since disk_crowds.tests relies on it.
+  expect disk_model.better_total(points, diameter, model_bits, best.total) is none
+  expect disk_model.better_total(points, diameter, model_bits, best.total - 1) == best.total
 }
 
 test "it agrees with the model on crowded points" (seed: u64) {

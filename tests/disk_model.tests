@@ -26,6 +26,70 @@ pub fn best_total(points: [Point], diameter: Int, bits: Size) -> i128? {
   (centers + [far_away]).filter_map(center => total_at(points, center, diameter)).max()
 }
 
+// Returns a total above this one that some allowed placement has, or none if there is none.
+//
+// This tries the same pieces, but copes with thousands of points. It takes the meetings one at a
+// time, and only works exactly at those where a generous estimate beats the total.
+pub fn better_total(points: [Point], diameter: Int, bits: Size, total: i128) -> i128? {
+  required_count = points.count(point => point.is_required)
+  if required_count == 0 and total < 0 { return 0 }
+
+  for a in points {
+    // No center on a's circle, or just beside it, covers a point that's farther than this.
+    reach = F64(diameter) * 1.01
+    near = points.filter(point => gap(a.x, point.x).hypot(gap(a.y, point.y)) <= reach)
+    if near.count(point => point.is_required) < required_count { continue }
+
+    marks = near.map(point => Mark { x: gap(a.x, point.x), y: gap(a.y, point.y), point })
+    var centers: List<Center> = [Center { x: wide(a.x), y: wide(a.y), scale: wide(1) }]
+    for b in near {
+      if may_beat(a, b, marks, diameter, total) {
+        centers.append(around_meetings(a, b, diameter, bits))
+      }
+    }
+
+    for center in centers {
+      if total_at(near, center, diameter) is some(found) and found > total { return found }
+    }
+  }
+
+  none
+}
+
+// A point, at its offset from another.
+type Mark { x: F64, y: F64, point: Point }
+
+// Estimates the total where a's circle meets b's on the left of the line from a to b, which is the
+// right of the line from b to a. Each point near the border is taken to be where it does most good.
+fn may_beat(a: Point, b: Point, marks: [Mark], diameter: Int, total: i128) -> Bool {
+  (x, y) = (gap(a.x, b.x), gap(a.y, b.y))
+  squared = x * x + y * y
+  if squared == 0.0 { return false }
+
+  // Where the circles nearly touch, this root is only good to about 1e-8.
+  across = max(F64(diameter).powi(2) / squared - 1.0, 0.0).sqrt()
+  (center_x, center_y) = ((x - across * y) / 2.0, (y + across * x) / 2.0)
+  inner = (F64(diameter) / 2.0 * (1.0 - 1e-6)).powi(2)
+  outer = (F64(diameter) / 2.0 * (1.0 + 1e-6)).powi(2)
+
+  var at_best: i128 = 0
+  for mark in marks {
+    (off_x, off_y) = (mark.x - center_x, mark.y - center_y)
+    distance = off_x * off_x + off_y * off_y
+    if distance < inner {
+      at_best += mark.point.weight
+    } else if distance <= outer {
+      at_best += max(mark.point.weight, 0)
+    } else if mark.point.is_required {
+      return false
+    }
+  }
+
+  at_best > total
+}
+
+fn gap(from: Int, to: Int) -> F64 { F64(i128(to) - from) }
+
 fn around_meetings(a: Point, b: Point, diameter: Int, bits: Size) -> List<Center> {
   (x, y, squared) = offset(a, b)
   slack = wide(diameter).pow(2).sub(squared)

@@ -66,3 +66,20 @@ fn precise_angle(one: Crossing, diameter: Length) -> Integer {
   if x.sign() < 0 { return quarter.mul_int(2).sub(rise) }
   if y.sign() < 0 { quarter.mul_int(4).add(rise) } else { rise }
 }
+
+test "an angle is off by less than 2^-47, which is far less than the tolerance" (seed: u64) {
+  var rng = random.new(seed)
+  diameter = 1 + rng.below(Int.max_value() >> rng.below(62))
+
+  // Half of the neighbors are as far away as they can be, where the least slack is left.
+  x = rng.below(diameter) >> (20 * rng.below(3))
+  room = Integer.from_i128(slack(x, 0, diameter)).magnitude.sqrt().to_integer().to_int()
+  y = max((room else panic("it's at most the diameter")) >> [0, 0, 1, 45][rng.below(4)], 1)
+  (enters, leaves) = crossings(x * each(1, -1), y * each(1, -1), diameter)
+  for one in [enters, leaves] {
+    rough = Integer.from_float(one.angle * 2.0.powi(600)) else panic("an angle is finite")
+    expect rough.sub(precise_angle(one, diameter)).magnitude.bit_length() <= 600 - 47
+  }
+
+  expect 8.0 * 0.5.powi(47) < tolerance < 0.01
+}

@@ -1,7 +1,7 @@
 import catchment { Length, Point, Position, place_disk }
 import random
 import ./disk_model
-import ./samples { at, required, scattered }
+import ./samples { at, cusp, required, scattered }
 
 test "a lone point is put in the middle" {
   expect place_disk([at(3, -4)], each(0, 1, 2, 99)).window.center == Position.at(3, -4)
@@ -62,6 +62,11 @@ test "the largest disk can part neighboring points" {
   most = Int.max_value()
   points = [at(most - 1, -1, -9), at(most - 1, 1, -9), at(most - 1, 0, most), at(0, 0, most)]
   expect place_disk(points + [at(most, 0, -1)], most).total == 2 * i128(most)
+}
+
+test "it finds a piece of the plane that's 2^-186 wide" {
+  radius = each(10, 1 << 31, Int.max_value() / 2)
+  expect place_disk(cusp(radius), 2 * radius).covered == [0, 1]
 }
 
 fn expect_best(points: [Point], diameter: Length, model_bits: Size) {

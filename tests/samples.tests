@@ -20,3 +20,16 @@ pub fn scattered(edit rng: random.Rng, count: Size, side: Int) -> List<Point> {
     is_required: i < required_count,
   })
 }
+
+// Points whose best centers, for a disk of this radius, lie in a piece about 1 / radius³ wide. The
+// required two keep the center just above the origin, where the first two penalties leave a cusp,
+// and the third cuts that short.
+pub fn cusp(radius: Int) -> List<Point> {
+  [
+    required(0, radius),
+    required(0, 1 - radius),
+    at(-radius, 0, -1),
+    at(radius, 0, -1),
+    at(1, radius, -1),
+  ]
+}

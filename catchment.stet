@@ -104,10 +104,14 @@ pub fn place_disk(points: [Point], diameter: Length) -> Placement<Disk> fails Re
 
   if disk_fit.refusal(points, diameter) is some(reason) { fail reason }
 
-  disk = Disk { center: disk_search.best_center(points, diameter), diameter }
+  // The search isn't proved, so what it says of its center is checked exactly.
+  best = disk_search.best_center(points, diameter)
+  disk = Disk { center: best.center, diameter }
   if points.any(point => point.is_required and not disk.covers(point)) {
     panic("the search only keeps centers that cover the required points")
   }
 
-  disk.tally(points)
+  placement = disk.tally(points)
+  if placement.total != best.total { panic("the search's center has the total that it won with") }
+  placement
 }

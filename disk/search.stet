@@ -8,7 +8,8 @@ import ./sites { Sites }
 import ./survey { Known, Lead, Survey, survey }
 import ./turn { Spot, best_spot }
 
-pub fn best_center(points: [Point], diameter: Length) -> Position {
+// Returns the best center, and the total that the search expects there.
+pub fn best_center(points: [Point], diameter: Length) -> Known {
   proved require fit.fits(points, diameter)
 
   sites = Sites(points, diameter)
@@ -17,20 +18,18 @@ pub fn best_center(points: [Point], diameter: Length) -> Position {
   // A disk of no size has no border to turn on, and covers one site.
   if diameter == 0 {
     site = sites.all.max_by(site => (site.is_required, site.weight)) else panic("a site is wanted")
-    return Position.at(site.x, site.y)
+    return Known { center: Position.at(site.x, site.y), total: site.weight }
   }
 
   Survey { known, leads } = survey(sites)
   var best = known
-  if sites.required_count == 0 and (known?.total else 0) <= 0 {
-    best = Known { center: clear_of(points, diameter), total: 0 }
-  }
+  if sites.required_count == 0 and (known?.total else 0) <= 0 { best = clear_of(points, diameter) }
 
   if best_of_turns(sites, leads, best?.total) is some(spot) {
-    return center_for(spot, points, diameter)
+    return Known { center: center_for(spot, points, diameter), total: spot.total }
   }
 
-  best?.center else panic("some center covers the required points, since they fit")
+  best else panic("some center covers the required points, since they fit")
 }
 
 // Returns the best spot in the turns about the leads, if it beats the total that's already known.
@@ -48,7 +47,11 @@ fn best_of_turns(sites: Sites, leads: [Lead], known_total: i128?) -> Spot? {
 }
 
 // Returns a center at which the disk covers nothing.
-fn clear_of(points: [Point], diameter: Length) -> Position {
-  leftmost = points.min_by(point => point.x) else return Position.at(0, 0)
-  Position.at(i128(leftmost.x) - diameter / 2 - 1, leftmost.y)
+fn clear_of(points: [Point], diameter: Length) -> Known {
+  center = match points.min_by(point => point.x) {
+    some(leftmost) => Position.at(i128(leftmost.x) - diameter / 2 - 1, leftmost.y)
+    none => Position.at(0, 0)
+  }
+
+  Known { center, total: 0 }
 }

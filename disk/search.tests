@@ -11,7 +11,8 @@ fn expect_same_as_every_turn(points: [Point], diameter: Length) {
   var totals = spots.map(spot => spot.total)
   if sites.required_count == 0 { totals.push(0) }
 
-  center = best_center(points, diameter)
+  Known { center, total } = best_center(points, diameter)
+  expect total == totals.max()
   expect Disk { center, diameter }.tally(points).total == totals.max()
 
   // This panics unless the spot's total can be had.

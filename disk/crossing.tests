@@ -83,3 +83,15 @@ test "an angle is off by less than 2^-47, which is far less than the tolerance" 
 
   expect 8.0 * 0.5.powi(47) < tolerance < 0.01
 }
+
+// Such a neighbor enters and leaves within a rounding or two of the same angle.
+test "a neighbor that's covered for a hair's breadth doesn't start covered" (seed: u64) {
+  var rng = random.new(seed)
+  for _ in 0..100 {
+    // The offset (x, y) is shorter than x + 1 by very little. It's then turned away from the axis.
+    y = 2 * ((1 << 28) + rng.below(1 << 28))
+    x = y * y / 2 + rng.below(1 << 14)
+    (enters, leaves) = crossings(3 * x - 4 * y, 4 * x + 3 * y, 5 * (x + 1))
+    expect not starts_covered(enters, leaves)
+  }
+}

@@ -91,6 +91,15 @@ test "it agrees with the model on crowded points" (seed: u64) {
   expect_best(scattered(edit rng, count, side), rng.below(12), 40)
 }
 
+test "it agrees with the model on crowded points at the ends of an Int's range" (seed: u64) {
+  var rng = random.new(seed)
+  points = scattered(edit rng, 8, 12).map(point => {
+    Point { ..point, x: Int.max_value() - 6 + point.x, y: Int.min_value() + 6 + point.y }
+  })
+
+  expect_best(points, rng.below(12), 40)
+}
+
 // These are on the border of a disk of diameter 10, but for its center.
 const on_one_border = [
   (5, 0),

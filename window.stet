@@ -97,6 +97,10 @@ pub fn Disk.covers(self, point: Point) -> Bool {
 
 // Returns both gaps and the denominator, unless the position needs big integers, which are slower.
 fn small_gap(point: Point, from: Position) -> (i128, i128, Int)? {
+  claim if result is some((x, y, scale)) {
+    x == x_gap(point, from) and y == y_gap(point, from) and scale == from.denominator.value()
+  }
+
   scale = try from.denominator.to_int()
   x = i128(point.x) * scale - try from.x_numerator.to_int()
   y = i128(point.y) * scale - try from.y_numerator.to_int()
@@ -104,12 +108,16 @@ fn small_gap(point: Point, from: Position) -> (i128, i128, Int)? {
 }
 
 pub fn big_gap(point: Point, from: Position) -> (Integer, Integer) {
+  claim result.0.value() == x_gap(point, from) and result.1.value() == y_gap(point, from)
+
   x = from.denominator.mul_int(point.x).sub(from.x_numerator)
   y = from.denominator.mul_int(point.y).sub(from.y_numerator)
   (x, y)
 }
 
 fn is_between_zero_and(number: Integer, high: Integer) -> Bool {
+  claim result == (0 <= number.value() <= high.value())
+
   number.sign() >= 0 and number.compare(high) <= 0
 }
 
@@ -122,7 +130,17 @@ pub fn Rectangle.tally(self, points: [Point]) -> Placement<Rectangle> {
 
   claim result.total == weight_in_rectangle(points, @corner, @width, @height)
 
-  (covered, total) = add_up(points, point => @covers(point))
+  is_covered = points.map(point => @covers(point))
+  prove every i, point in points {
+    is_covered[i] == is_in_rectangle(point, @corner, @width, @height)
+  }
+
+  (covered, total) = add_up(points, is_covered)
+  prove every count in 0..points.size + 1 {
+    marked_weight(points, is_covered, count)
+      == weight_in_rectangle(points[..count], @corner, @width, @height)
+  }
+
   Placement { window: self, covered, total }
 }
 
@@ -133,7 +151,9 @@ pub fn Disk.tally(self, points: [Point]) -> Placement<Disk> {
     result.covered.has(i) == is_in_disk(point, @center, @diameter)
   }
 
-  (covered, total) = add_up(points, point => @covers(point))
+  is_covered = points.map(point => @covers(point))
+  prove every i, point in points { is_covered[i] == is_in_disk(point, @center, @diameter) }
+  (covered, total) = add_up(points, is_covered)
   Placement { window: self, covered, total }
 }
 
@@ -145,16 +165,28 @@ pub spec fn adds_up(points: [Point], covered: [Size], total: Int) -> Bool {
     and total == covered.sum(i => points.get(i)?.weight else 0)
 }
 
-fn add_up(points: [Point], is_covered: pure fn(Point) -> Bool) -> (List<Size>, i128) {
+// The weight of those of the first few points that are marked.
+spec fn marked_weight(points: [Point], is_marked: [Bool], count: Int) -> Int {
+  require 0 <= count <= points.size, is_marked.size == points.size
+
+  if count == 0 { return 0 }
+  marked_weight(points, is_marked, count - 1)
+    + if is_marked[count - 1] { points[count - 1].weight } else { 0 }
+}
+
+fn add_up(points: [Point], is_covered: [Bool]) -> (List<Size>, i128) {
+  require is_covered.size == points.size
   claim adds_up(points, result.0, result.1)
-  claim every i, point in points { result.0.has(i) == is_covered(point) }
-  claim result.1 == points.sum(point => if is_covered(point) { point.weight } else { 0 })
+  claim every i in 0..points.size { result.0.has(i) == is_covered[i] }
+  claim result.1 == marked_weight(points, is_covered, points.size)
 
   var covered = List<Size>(), total: i128 = 0
   for i, point in points {
-    invariant total == points[..i].sum(done => if is_covered(done) { done.weight } else { 0 })
+    invariant total == marked_weight(points, is_covered, i)
+    invariant adds_up(points, covered, total) and every done in covered { done < i }
+    invariant every done in 0..i { covered.has(done) == is_covered[done] }
 
-    if is_covered(point) {
+    if is_covered[i] {
       covered.push(i)
       total += point.weight
     }

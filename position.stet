@@ -97,11 +97,7 @@ fn common_divisor(positive: Integer, other: Integer) -> Integer {
     spec times = division.quotient.value()
     spec for_positive = (for_positive.0 * times + for_positive.1, for_positive.0)
     spec for_other = (for_other.0 * times + for_other.1, for_other.0)
-    if division.remainder.is_zero() {
-      proof divides_its_multiple(b.value(), for_positive.0)
-      proof divides_its_multiple(b.value(), for_other.0)
-      return b
-    }
+    if division.remainder.is_zero() { return b }
 
     a = replace(edit b, division.remainder)
   }

@@ -131,16 +131,7 @@ pub fn Rectangle.tally(self, points: [Point]) -> Placement<Rectangle> {
   claim result.total == weight_in_rectangle(points, @corner, @width, @height)
 
   is_covered = points.map(point => @covers(point))
-  prove every i, point in points {
-    is_covered[i] == is_in_rectangle(point, @corner, @width, @height)
-  }
-
   (covered, total) = add_up(points, is_covered)
-  prove every count in 0..points.size + 1 {
-    marked_weight(points, is_covered, count)
-      == weight_in_rectangle(points[..count], @corner, @width, @height)
-  }
-
   Placement { window: self, covered, total }
 }
 
@@ -152,7 +143,6 @@ pub fn Disk.tally(self, points: [Point]) -> Placement<Disk> {
   }
 
   is_covered = points.map(point => @covers(point))
-  prove every i, point in points { is_covered[i] == is_in_disk(point, @center, @diameter) }
   (covered, total) = add_up(points, is_covered)
   Placement { window: self, covered, total }
 }
@@ -182,10 +172,6 @@ fn add_up(points: [Point], is_covered: [Bool]) -> (List<Size>, i128) {
 
   var covered = List<Size>(), total: i128 = 0
   for i, point in points {
-    invariant total == marked_weight(points, is_covered, i)
-    invariant adds_up(points, covered, total) and every done in covered { done < i }
-    invariant every done in 0..i { covered.has(done) == is_covered[done] }
-
     if is_covered[i] {
       covered.push(i)
       total += point.weight

@@ -78,7 +78,6 @@ pub fn Circle.grown(self, points: [Point], outlier: Size) -> Circle {
 
     pair = Circle.around_pair(points, b, outlier)
     proof larger_ranks_higher(self, pair, points)
-    prove pair.is_made_from(points, @support, outlier) by { pair_fits(pair, points, b, outlier) }
     largest = larger(largest, pair, points)
     for j, a in @support[..k] {
       invariant largest.is_made_from(points, @support, outlier)
@@ -93,7 +92,6 @@ pub fn Circle.grown(self, points: [Point], outlier: Size) -> Circle {
         points,
         sides_of(points[a], points[b], points[outlier]),
       )
-      prove triangle.is_made_from(points, @support, outlier)
       largest = larger(largest, triangle, points)
     }
   }
@@ -108,7 +106,6 @@ fn larger(a: Circle, b: Circle, points: [Point]) -> Circle {
   claim result == a or result == b
   claim result.rank(points) == max(a.rank(points), b.rank(points))
 
-  proof larger_ranks_higher(a, b, points)
   proof larger_ranks_higher(b, a, points)
   (scale_a, scale_b) = (a.center.denominator, b.center.denominator)
   size_a = scaled_distance_squared(points[a.support[0]], a.center).mul(scale_b.mul(scale_b))

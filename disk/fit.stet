@@ -43,10 +43,7 @@ pub fn refusal(points: [Point], diameter: Length) -> Refusal? {
     // In its lowest terms, a center seldom needs big integers.
     Position { x_numerator, y_numerator, denominator } = circle.center
     disk = Disk { center: Position(x_numerator, y_numerator, denominator), diameter }
-    outlier = farthest_outside(points, disk) else {
-      prove is_allowed_center(points, disk.center, diameter)
-      return none
-    }
+    outlier = farthest_outside(points, disk) else return none
 
     if conflict(points, circle.support, outlier, diameter) is some(reason) { return reason }
     proof terms_do_not_matter(points[outlier], disk.center, circle.center, diameter)
@@ -64,10 +61,6 @@ fn farthest_outside(points: [Point], disk: Disk) -> Size? {
 
   var farthest: Size? = none, greatest = Integer.from_int(0)
   for i, point in points {
-    invariant if farthest is some(at) {
-      is_required(points, at) and not is_in_disk(points[at], disk.center, disk.diameter)
-    }
-
     invariant if farthest is none {
       greatest.value() == 0 and is_allowed_center(points[..i], disk.center, disk.diameter)
     }

@@ -84,8 +84,6 @@ pub fn Axis.new(coordinates: [Int], length: Length, allowed: Halves) -> Axis {
 
     leaves_at = covering(coordinate, length).end
     while entered < coordinates.size {
-      invariant i <= entered <= coordinates.size and spans.size == coordinates.size
-      invariant is_cut_up_to(cuts, coordinates, length, allowed, entered, i)
       invariant has_spans(cuts, spans, coordinates, length, allowed, entered, i)
 
       enters_at = covering(coordinates[entered], length).start
@@ -98,7 +96,6 @@ pub fn Axis.new(coordinates: [Int], length: Length, allowed: Halves) -> Axis {
   }
 
   _ = cut_at(edit cuts, allowed.end, allowed)
-  prove has_spans(cuts, spans, coordinates, length, allowed, entered, entered)
   Axis { cuts, spans }
 }
 

@@ -9,7 +9,8 @@ part proofs/peak_tree
 type Node { sum: i128, peak: i128 }
 
 // Node 1 is the root, the children of node k are 2k and 2k + 1, and the leaves are the second half.
-// The leaves that pad the row are 0, so they only repeat its last number.
+// The leaves that pad the row are 0, so they only repeat its last number. `changes` counts the
+// changes to leaves, which limits how large a node can be.
 pub type PeakTree {
   pub readonly size: Size,
   nodes: List<Node>,
@@ -33,14 +34,9 @@ pub fn PeakTree.new(size: Size) -> PeakTree {
   claim every i in 0..size { result.at(i) == 0 }
 
   var leaf_count = 1
-  while leaf_count < size {
-    invariant is_power_of_two(leaf_count)
-
-    leaf_count *= 2
-  }
+  while leaf_count < size { leaf_count *= 2 }
 
   nodes = List.filled(2 * leaf_count, Node { sum: 0, peak: 0 })
-  prove every count in 0..size + 1 { sum_of_leaves(nodes, count) == 0 }
   PeakTree { size, nodes, changes: proof_only(0) }
 }
 
@@ -73,26 +69,19 @@ fn PeakTree.add_from(edit self, start: Size, amount: i128) {
   sum = @nodes[at].sum + amount
   @nodes[at] = Node { sum, peak: sum }
   while at > 1 {
-    invariant 1 <= at <= leaf and @nodes.size == before.size
     invariant every k in 0..at { @nodes[k] == before[k] }
     invariant at % 2 == 1 or at + 1 >= before.size or @nodes[at + 1] == before[at + 1]
-    invariant @nodes[leaf].sum == before[leaf].sum + amount
     invariant every k in before.size / 2..before.size { k == leaf or @nodes[k] == before[k] }
     invariant every k in 1..before.size { k == at / 2 or is_up_to_date(@nodes, k) }
     invariant every k, node in @nodes { node.is_near(before[k], max_amount) }
 
     at /= 2
-    prove is_up_to_date(before, at)
     left = @nodes[2 * at]
     right = @nodes[2 * at + 1]
     @nodes[at] = Node { sum: left.sum + right.sum, peak: max(left.peak, left.sum + right.peak) }
   }
 
   @changes = proof_only(@changes + 1)
-  prove every count in 0..@size + 1 {
-    sum_of_leaves(@nodes, count)
-      == sum_of_leaves(before, count) + if start < count { amount } else { 0 }
-  }
 }
 
 // Returns the greatest number in the row.
@@ -122,14 +111,10 @@ pub fn PeakTree.find_peak(self) -> Size {
     proof children_have_halves(@nodes, at, start, width)
     spec width = width / 2
     proof node_sums_up(@nodes, 2 * at, start, width)
-    prove is_up_to_date(@nodes, at)
     at = if @nodes[2 * at].peak == @nodes[at].peak { 2 * at } else { 2 * at + 1 }
     spec start = start + if at % 2 == 1 { width } else { 0 }
   }
 
   prove width == 1 and start == at - leaf_count
-  prove is_up_to_date(@nodes, at)
-  prove @at(start) == @nodes[1].peak
-  prove start == 0 or @at(start - 1) < @at(start)
   at - leaf_count
 }

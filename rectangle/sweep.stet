@@ -82,8 +82,6 @@ fn bands_of(points: [Point], rows: Axis) -> List<Band> {
 
   var bands = List<Band>()
   for i, point in points {
-    invariant bands == unsorted_bands(points, rows.spans, i)
-
     span = rows.spans[i]
     if span.start < span.end {
       bands.push(Band { x: point.x, weight: point.weight, rows: span })
@@ -151,7 +149,6 @@ fn sweep(bands: [Band], columns: Axis, row_count: Size) -> Best {
     }
 
     while left < bands.size and columns.spans[left].end == column {
-      invariant holds_bands(totals, bands, left, entered, row_count)
       invariant every i, span in columns.spans {
         if i < left { span.end <= column } else { span.end >= column }
       }
@@ -161,6 +158,7 @@ fn sweep(bands: [Band], columns: Axis, row_count: Size) -> Best {
       left += 1
     }
 
+    // The tree now has just the bands that are covered in this column.
     prove every i, span in columns.spans { span.has(column) == (left <= i < entered) }
     prove every row in 0..row_count {
       totals.at(row) == cell_total(bands, columns.spans, column, row, bands.size)

@@ -114,12 +114,8 @@ proof fn larger_ranks_higher(a: Circle, b: Circle, points: [Point]) {
   claim (a.rank(points) < b.rank(points))
     == (a.size(points) * (b.scale() * b.scale()) < b.size(points) * (a.scale() * a.scale()))
 
-  unfold a.rank(points)
-  unfold b.rank(points)
   unfold fineness()
   prove a.scale() * a.scale() <= max_scale() * max_scale()
-  prove b.scale() * b.scale() <= max_scale() * max_scale()
-  prove (a.scale() * a.scale()) * (b.scale() * b.scale()) <= fineness()
   fine_units_keep_order(
     a.size(points),
     a.scale() * a.scale(),
@@ -138,20 +134,12 @@ proof fn fine_units_keep_order(a: Int, under_a: Int, b: Int, under_b: Int, units
   both = under_a * under_b
   prove rank_a * both <= a * under_b * units <= (rank_a + 1) * both - 1
   prove rank_b * both <= b * under_a * units <= (rank_b + 1) * both - 1
-  if a * under_b < b * under_a {
-    mul_monotonic(a * under_b + 1, b * under_a, units)
-    prove (rank_a + 1) * both < (rank_b + 1) * both
-  } else {
-    mul_monotonic(b * under_a, a * under_b, units)
-    prove rank_b * both < (rank_a + 1) * both
-  }
 }
 
 pub proof fn rank_is_limited(circle: Circle, points: [Point], diameter: Int) {
   require circle.fits(points, diameter)
   claim circle.rank(points) <= diameter * diameter * fineness()
 
-  unfold circle.rank(points)
   mul_monotonic(
     circle.size(points),
     (diameter * circle.scale()) * (diameter * circle.scale()),
@@ -182,8 +170,6 @@ proof fn shares_give_the_center(a: Point, b: Point, c: Point, center: Position) 
   shares_are_equally_far(Sides { a: sides.c, b: sides.a, c: sides.b }, r, p, q)
   prove sides.whole() == 4 * twice_area(a, b, c) * twice_area(a, b, c)
   prove twice_area(a, b, c) == twice_area(b, c, a) and twice_area(a, b, c) == twice_area(c, a, b)
-  prove twice_area(a, b, c) != 0
-  prove -(1 << 129) <= twice_area(a, b, c) <= 1 << 129
   square_is_limited(twice_area(a, b, c), 1 << 129)
 }
 

@@ -40,16 +40,11 @@ proof fn spread_in_disk(
 
   scale = center.denominator.value()
   whole = p + q + r
-  across = diameter * scale
   mean = p * scaled_gap_squared(a, center)
     + q * scaled_gap_squared(b, center)
     + r * scaled_gap_squared(c, center)
   spread_about(a, b, c, p, q, r, center)
   prove sides_of(a, b, c).spread(p, q, r) * (scale * scale) <= whole * mean
-  mul_monotonic(4 * scaled_gap_squared(a, center), across * across, p)
-  mul_monotonic(4 * scaled_gap_squared(b, center), across * across, q)
-  mul_monotonic(4 * scaled_gap_squared(c, center), across * across, r)
-  mul_monotonic(4 * mean, whole * (across * across), whole)
   cancel(
     4 * sides_of(a, b, c).spread(p, q, r),
     (whole * diameter) * (whole * diameter),
@@ -82,8 +77,6 @@ proof fn terms_do_not_matter(point: Point, a: Position, b: Position, diameter: I
   claim is_in_disk(point, a, diameter) == is_in_disk(point, b, diameter)
 
   (under_a, under_b) = (a.denominator.value(), b.denominator.value())
-  prove x_gap(point, a) * under_b == x_gap(point, b) * under_a
-  prove y_gap(point, a) * under_b == y_gap(point, b) * under_a
   scaled_alike(
     x_gap(point, a),
     y_gap(point, a),
@@ -115,11 +108,6 @@ proof fn scaled_alike(
     4 * (x_a * x_a + y_a * y_a),
     (diameter * under_a) * (diameter * under_a),
     under_b * under_b,
-  )
-  cancel(
-    4 * (x_b * x_b + y_b * y_b),
-    (diameter * under_b) * (diameter * under_b),
-    under_a * under_a,
   )
 }
 

@@ -43,14 +43,6 @@ spec fn Circle.has_larger_group(self, points: [Point], outlier: Int, count: Int)
   any k in 0..count { @is_outgrown_at(points, outlier, k, k) }
 }
 
-proof fn pair_fits(pair: Circle, points: [Point], a: Size, b: Size) {
-  require a < points.size, b < points.size
-  require pair.size(points) == squared_gap(points[a], points[b]), pair.scale() == 2
-  claim every diameter: Int {
-    if squared_gap(points[a], points[b]) <= diameter * diameter { pair.fits(points, diameter) }
-  }
-}
-
 proof fn triangle_compares(circle: Circle, triangle: Circle, points: [Point], sides: Sides) {
   require sides.is_acute(), triangle.scale() == sides.whole()
   require triangle.size(points) == sides.product() * sides.whole()
@@ -63,12 +55,6 @@ proof fn triangle_compares(circle: Circle, triangle: Circle, points: [Point], si
   claim if sides.exceeds(circle.size(points), circle.scale() * circle.scale()) {
     circle.size(points) * (triangle.scale() * triangle.scale())
       < triangle.size(points) * (circle.scale() * circle.scale())
-  } by {
-    mul_monotonic(
-      circle.size(points) * sides.whole() + 1,
-      sides.product() * (circle.scale() * circle.scale()),
-      sides.whole(),
-    )
   }
 }
 
@@ -84,17 +70,12 @@ proof fn some_group_is_larger(circle: Circle, points: [Point], outlier: Size) {
   c = points[circle.support[last]]
   if last < 2 {
     outgrows_halfway(a, c, out, center)
-    prove circle.is_outgrown_at(points, outlier, 0, 0)
-      or circle.is_outgrown_at(points, outlier, last, last)
   } else {
     b = points[circle.support[1]]
     some_side_surrounds(a, b, c, out, center)
     if surrounds(a, b, out, center) { outgrows_inside(a, b, out, center) }
     if surrounds(b, c, out, center) { outgrows_inside(b, c, out, center) }
     if surrounds(a, c, out, center) { outgrows_inside(a, c, out, center) }
-    prove circle.is_outgrown_at(points, outlier, 0, 0)
-      or circle.is_outgrown_at(points, outlier, 1, 1)
-      or circle.is_outgrown_at(points, outlier, 2, 2)
   }
 }
 
@@ -113,7 +94,6 @@ proof fn some_side_surrounds(a: Point, b: Point, c: Point, out: Point, center: P
       + turn(a, b, center) * turn(c, out, center)
     == 0
   prove not (turn(a, out, center) > 0 and turn(b, out, center) > 0 and turn(c, out, center) > 0)
-  prove not (turn(a, out, center) < 0 and turn(b, out, center) < 0 and turn(c, out, center) < 0)
 }
 
 // The outlier needs a larger circle with a, b or both, than the one through them about this center.
@@ -147,8 +127,6 @@ proof fn outgrows_halfway(a: Point, b: Point, out: Point, center: Position) {
   claim outgrows(a, b, out, center)
 
   far = scaled_gap_squared(out, center)
-  prove far * x_gap(a, center) + far * x_gap(b, center) == 0
-  prove far * y_gap(a, center) + far * y_gap(b, center) == 0
   prove (2 * far + 1) * (far - scaled_gap_squared(a, center)) > far
   outgrows_by_shares(a, b, out, center, far, far, 1)
 }
@@ -174,9 +152,7 @@ proof fn outgrows_by_shares(
   under = center.denominator.value() * center.denominator.value()
   sides = sides_of(a, b, out)
   spread_about(a, b, out, p, q, r, center)
-  prove sides.spread(p, q, r) * under > (p + q + r) * (p + q + r) * size
   spread_about(a, b, out, 1, 1, 0, center)
-  prove not pair_exceeds(sides.c, size, under)
   spread_needs_a_circle(sides, p, q, r, size, under)
 }
 
@@ -212,6 +188,7 @@ proof fn spread_needs_a_circle(sides: Sides, p: Int, q: Int, r: Int, size: Int, 
   spread = sides.spread(p, q, r)
   prove all > 0
   if sides.a >= sides.b + sides.c {
+    // The smallest circle around an obtuse triangle is that of its longest side.
     spread_if_obtuse(sides, p, q, r)
     at_least_as_large(spread, all, sides.a, 4, size, under)
   } else if sides.b >= sides.c + sides.a {
@@ -221,8 +198,9 @@ proof fn spread_needs_a_circle(sides: Sides, p: Int, q: Int, r: Int, size: Int, 
     spread_if_obtuse(Sides { a: sides.c, b: sides.a, c: sides.b }, r, p, q)
     at_least_as_large(spread, all, sides.c, 4, size, under)
   } else {
-    prove sides.is_acute()
     spread_if_acute(sides, p, q, r)
+
+    // Around an acute one, it's the circle through all three corners.
     at_least_as_large(spread, all, sides.product(), sides.whole(), size, under)
   }
 }
@@ -232,10 +210,6 @@ proof fn at_least_as_large(a: Int, under_a: Int, b: Int, under_b: Int, c: Int, u
   require under_a > 0, under_b > 0, under_c > 0
   require a * under_b <= b * under_a, a * under_c > under_a * c
   claim b * under_c > c * under_b
-
-  mul_monotonic(a * under_b, b * under_a, under_c)
-  mul_monotonic(under_a * c + 1, a * under_c, under_b)
-  prove (b * under_c - c * under_b) * under_a > 0
 }
 
 proof fn spread_if_obtuse(sides: Sides, p: Int, q: Int, r: Int) {
@@ -244,7 +218,6 @@ proof fn spread_if_obtuse(sides: Sides, p: Int, q: Int, r: Int) {
 
   mul_nonnegative(sides.b, (q - r + p) * (q - r + p))
   mul_nonnegative(sides.c, (q - r - p) * (q - r - p))
-  mul_nonnegative(sides.a - sides.b - sides.c, (q - r) * (q - r) + p * p + 2 * p * (q + r))
 }
 
 // What's lost is the squared distance of the mean from the center, along and across the side c.
@@ -256,9 +229,6 @@ proof fn spread_if_acute(sides: Sides, p: Int, q: Int, r: Int) {
   all = p + q + r
   bend = a + b - c
   along = (q - p) * c + r * (b - a)
-  prove along * along + 4 * c * sides.spread(p, q, r)
-    == all * all * c * c + 2 * r * all * c * bend - r * r * sides.whole()
-  prove bend * bend + sides.whole() == 4 * (a * b)
   loses_two_squares(a * b, c, sides.whole(), sides.spread(p, q, r), all, r, bend, along)
 }
 
@@ -277,12 +247,13 @@ proof fn loses_two_squares(
     == all * all * c * c + 2 * r * all * c * bend - r * r * whole
   claim spread * whole <= ab * c * (all * all)
 
-  across = r * whole - all * c * bend
   lost = ab * c * (all * all) - spread * whole
   prove (bend * bend + whole) * (all * all * c * c) == 4 * ab * (all * all * c * c)
   prove whole * (along * along + 4 * c * spread)
     == whole * (all * all * c * c + 2 * r * all * c * bend - r * r * whole)
+
+  // What's lost is a sum of two squares, so it isn't negative.
+  across = r * whole - all * c * bend
   prove 4 * c * lost == whole * (along * along) + across * across
-  mul_nonnegative(whole, along * along)
   prove c * lost >= 0
 }

@@ -96,13 +96,7 @@ proof fn cell_has_its_points(
     == cell_total(bands, columns.spans, columns.stretch_of(x), rows.stretch_of(y), bands.size)
 
   row = rows.stretch_of(y)
-  prove total_at(points, width, height, x, y) == total_at(weighted, width, height, x, y)
   bands_have_their_points(weighted, rows.spans, width, height, x, y, row, weighted.size)
-  permutation_sum(
-    bands,
-    unsorted_bands(weighted, rows.spans, weighted.size),
-    band => band.share(width, x, row),
-  )
   cell_has_its_bands(bands, columns.spans, width, x, columns.stretch_of(x), row, bands.size)
 }
 
@@ -157,17 +151,12 @@ proof fn halves_reach_the_same(numerator: Int, denominator: Int, coordinate: Int
   require denominator > 0
   claim reaches(in_halves(numerator, denominator), coordinate, length)
     == (0 <= coordinate * denominator - numerator <= length * denominator)
-
-  below = numerator.floor_div(denominator)
-  prove below * denominator <= numerator < (below + 1) * denominator
 }
 
 proof fn halves_are_kept(numerator: Int, denominator: Int, halves: Int) {
   require denominator > 0, numerator * 2 == halves * denominator
   claim in_halves(numerator, denominator) == halves
   claim if halves % 2 == 0 { numerator % denominator == 0 }
-
-  prove numerator.floor_div(denominator) == halves.floor_div(2)
 }
 
 // Any corner covers the same points as one on halves.
@@ -213,8 +202,9 @@ proof fn best_of_halves_is_best(
     }
   }
 
-  halves_are_kept(corner.x_numerator.value(), corner.denominator.value(), x)
+  // The corner snaps back to the halves that it was made from, along both axes.
   halves_are_kept(corner.y_numerator.value(), corner.denominator.value(), y)
+  halves_are_kept(corner.x_numerator.value(), corner.denominator.value(), x)
   halves_cover_the_same(points, width, height, corner, x, y)
   prove every other: Position {
     if is_allowed_corner(points, other, width, height) {
@@ -252,6 +242,5 @@ proof fn first_best_is_whole(
   prove y % 2 == 0
     or total_at(points, width, height, x, y - 1) >= total_at(points, width, height, x, y)
 
-  halves_are_kept(corner.x_numerator.value(), corner.denominator.value(), x)
   halves_are_kept(corner.y_numerator.value(), corner.denominator.value(), y)
 }

@@ -58,13 +58,8 @@ proof fn node_sums_up(nodes: [Node], k: Int, start: Int, width: Int) {
     sum_of_leaves(nodes, i + 1) <= sum_of_leaves(nodes, start) + nodes[k].peak
   }
 
-  prove is_up_to_date(nodes, k)
-
   if k < nodes.size / 2 {
-    children_have_halves(nodes, k, start, width)
     node_sums_up(nodes, 2 * k, start, width / 2)
     node_sums_up(nodes, 2 * k + 1, start + width / 2, width / 2)
-  } else {
-    prove width == 1
   }
 }

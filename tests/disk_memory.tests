@@ -3,7 +3,7 @@
 import catchment { Length, Point, place_disk }
 import random
 import tasks
-import ./samples { at }
+import ./samples { at, required, stray }
 
 const crowd_size = 10_000
 const bytes_per_point = 500
@@ -23,4 +23,22 @@ test "a stray point doesn't multiply the memory that a crowd needs" {
   points = crowd(edit rng, 1_000_000)
   total = total_in_little_memory(points, 10_000)
   expect total_in_little_memory(points + [at(1_000_000_000_000, 0)], 10_000) == total
+}
+
+// Each of these keeps a whole crowd in doubt through many of the survey's splits.
+type Layout = strays | trail | wide_disk
+
+fn laid_out(edit rng: random.Rng, layout: Layout, diameter: Length) -> List<Point> {
+  match layout {
+    :strays =>
+      crowd(edit rng, 100 * diameter) + List.filled_by(1 + rng.below(9), _ => stray(edit rng))
+    :trail => crowd(edit rng, 10 * diameter) + List.filled_by(2_000, i => at(-diameter * i, 0))
+    :wide_disk => crowd(edit rng, diameter / 50) + [required(-diameter + diameter / 100, 0)]
+  }
+}
+
+test "a crowd needs little memory, however small a part of the field it fills" (seed: u64) {
+  var rng = random.new(seed)
+  diameter = 10_000 << rng.below(20)
+  expect total_in_little_memory(laid_out(edit rng, each(Layout.all), diameter), diameter) > 0
 }

@@ -21,6 +21,12 @@ pub fn scattered(edit rng: random.Rng, count: Size, side: Int) -> List<Point> {
   })
 }
 
+// Returns a point that's anywhere from millions to quintillions away from the origin.
+pub fn stray(edit rng: random.Rng) -> Point {
+  reach = Int.max_value() >> rng.below(40)
+  at(rng.below(reach) - reach / 2, rng.below(reach) - reach / 2)
+}
+
 // Points whose best centers, for a disk of this radius, lie in a piece about 1 / radius³ wide. The
 // required two keep the center just above the origin, where the first two penalties leave a cusp,
 // and the third cuts that short.

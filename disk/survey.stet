@@ -33,7 +33,7 @@ type Sum { total: i128 = 0, count: Int = 0, required_count: Int = 0 }
 
 // The centers within `half` of (x, y) along both axes. `sure` is for the sites that all of them
 // cover, and `bound` is the most that an allowed one can cover.
-type Square { x: F64, y: F64, half: F64, sure: Sum, doubtful: List<Mark>, bound: i128 }
+type Square { x: F64, y: F64, half: F64, sure: Sum, bound: i128 }
 
 type Middle { x: F64, y: F64, total: i128 }
 
@@ -45,7 +45,7 @@ pub fn survey(sites: Sites) -> Survey {
 
   (origin_x, reach_x) = middle_and_reach(sites.all.map(site => site.x))
   (origin_y, reach_y) = middle_and_reach(sites.all.map(site => site.y))
-  marks = List.filled_by(sites.all.size, site => {
+  var marks = List.filled_by(sites.all.size, site => {
     Site { x, y, weight, is_required, .. } = sites.all[site]
     Mark { x: F64(x - origin_x), y: F64(y - origin_y), weight, is_required, site }
   })
@@ -61,7 +61,7 @@ pub fn survey(sites: Sites) -> Survey {
   }
 
   if search.square(0.0, 0.0, half, Sum {}, marks) is some(whole) {
-    search.explore(whole, max_splits)
+    search.explore(whole, edit marks, max_splits)
   }
 
   var leads = List<Lead>()
@@ -90,16 +90,20 @@ fn power_of_two_from(number: i128) -> i128 {
   power
 }
 
-fn Search.explore(edit self, square: Square, splits_left: Size) {
+// The marks are those that were in doubt in the outer square. Every square works in the front of
+// that same list, so that a crowd isn't held once more for each split.
+fn Search.explore(edit self, square: Square, edit marks: [Mark], splits_left: Size) {
   require splits_left <= max_splits
   decreases splits_left
 
   if @is_beaten(square.bound) { return }
-  @try_middle(square)
+  doubtful_count = @move_doubtful_to_front(square, edit marks)
+  edit doubtful = marks[..doubtful_count]
+  @try_middle(square, doubtful)
   if @is_beaten(square.bound) { return }
 
-  if splits_left == 0 or not @is_worth_splitting(square) {
-    for mark in square.doubtful {
+  if splits_left == 0 or not @is_worth_splitting(square, doubtful_count) {
+    for mark in doubtful {
       @bounds[mark.site] = max(square.bound, @bounds[mark.site] else square.bound)
     }
 
@@ -109,47 +113,55 @@ fn Search.explore(edit self, square: Square, splits_left: Size) {
   half = square.half / 2.0
   var quarters = [(-half, -half), (-half, half), (half, -half), (half, half)].filter_map(
     ((x, y)) => {
-      @square(square.x + x, square.y + y, half, square.sure, square.doubtful)
+      @square(square.x + x, square.y + y, half, square.sure, doubtful)
     }
   )
 
   quarters.sort_by(quarter => -quarter.bound)
-  for quarter in quarters { @explore(quarter, splits_left - 1) }
+  for quarter in quarters { @explore(quarter, edit doubtful, splits_left - 1) }
+}
+
+// Returns how many of the marks are in doubt in the square.
+fn Search.move_doubtful_to_front(self, square: Square, edit marks: [Mark]) -> Size {
+  var count = 0
+  for i in 0..marks.size {
+    (_, is_in_doubt) = @reach(marks[i], square.x, square.y, square.half)
+    marks.swap(count, i)
+    count += Int(is_in_doubt)
+  }
+
+  count
 }
 
 fn Search.is_beaten(self, bound: i128) -> Bool { @best is some(best) and best.total >= bound }
 
 // A site is in doubt in a number of squares that doubles with each split. This stops when following
 // it further would cost about as much as its turn, which visits every site nearby.
-fn Search.is_worth_splitting(self, square: Square) -> Bool {
-  nearby = F64(square.sure.count + square.doubtful.size)
+fn Search.is_worth_splitting(self, square: Square, doubtful_count: Size) -> Bool {
+  nearby = F64(square.sure.count + doubtful_count)
   square.half * nearby * 4.0 > @radius
 }
 
 // Returns a square inside one with these sure and doubtful sites, or none if it misses a required
 // site.
 fn Search.square(self, x: F64, y: F64, half: F64, outer: Sum, marks: [Mark]) -> Square? {
-  var sure = copy outer, hoped_for = Sum {}, doubtful = copy marks, kept = 0
+  var sure = copy outer, hoped_for = Sum {}
 
   // This has no branches, since a site's reach is too hard to predict.
   for mark in marks {
     (is_covered, is_in_doubt) = @reach(mark, x, y, half)
     sure.add_if(is_covered, mark)
-    doubtful[kept] = mark
-    kept += Int(is_in_doubt)
+    hoped_for.add_if(is_in_doubt & (mark.is_required | (mark.weight > 0)), mark)
   }
 
-  doubtful.truncate(kept)
-  for mark in doubtful { hoped_for.add_if(mark.is_required | (mark.weight > 0), mark) }
-
   if sure.required_count + hoped_for.required_count < @required_count { return none }
-  Square { x, y, half, sure, doubtful, bound: sure.total + hoped_for.total }
+  Square { x, y, half, sure, bound: sure.total + hoped_for.total }
 }
 
 // Keeps the square's middle if it's surely allowed, and surely better than the best so far.
-fn Search.try_middle(edit self, square: Square) {
+fn Search.try_middle(edit self, square: Square, doubtful: [Mark]) {
   var at_worst = copy square.sure
-  for mark in square.doubtful {
+  for mark in doubtful {
     (is_covered, is_in_doubt) = @reach(mark, square.x, square.y, 0.0)
     at_worst.add_if(is_covered, mark)
     if is_in_doubt { at_worst.total += min(mark.weight, 0) }

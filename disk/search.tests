@@ -37,9 +37,22 @@ test "nor when the disk is so large that its border is nearly straight" (seed: u
   expect_same_as_every_turn(scattered(edit rng, 10, 8), 1 << (6 + rng.below(57)))
 }
 
+fn crowd(edit rng: random.Rng) -> List<Point> {
+  List.filled_by(2_000, _ => Point { x: rng.below(10_000), y: rng.below(10_000) })
+}
+
+// The most turns that the search may have to make after its survey.
+fn turns_left(points: [Point], diameter: Length) -> Size {
+  Survey { known, leads } = survey(Sites(points, diameter))
+  leads.count(lead => lead.bound > (known?.total else 0))
+}
+
 test "few turns are left to make in a crowd" {
   var rng = random.new(1)
-  points = List.filled_by(2_000, _ => Point { x: rng.below(10_000), y: rng.below(10_000) })
-  Survey { known, leads } = survey(Sites(points, 1_000))
-  expect leads.count(lead => lead.bound > (known?.total else 0)) < 50
+  expect turns_left(crowd(edit rng), 1_000) < 50
+}
+
+test "few turns are left to make in a crowd with one stray point" {
+  var rng = random.new(1)
+  expect turns_left(crowd(edit rng) + [Point { x: Int.max_value(), y: 0 }], 1_000) < 50
 }

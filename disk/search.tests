@@ -1,5 +1,5 @@
 import random
-import ../tests/samples { scattered }
+import ../tests/samples { scattered, stray }
 import ../window { Disk }
 
 // The survey settles most small cases by itself, so this also makes the turns that it would skip.
@@ -55,4 +55,21 @@ test "few turns are left to make in a crowd" {
 test "few turns are left to make in a crowd with one stray point" {
   var rng = random.new(1)
   expect turns_left(crowd(edit rng) + [Point { x: Int.max_value(), y: 0 }], 1_000) < 50
+}
+
+// The other points are too few to win, and are far from the crowd in x, in y or in both.
+test "points that are out of a crowd's reach leave few more turns to make" (seed: u64) {
+  var rng = random.new(seed)
+  points = crowd(edit rng)
+  var others = List<Point>()
+  for _ in 0..=rng.below(4) {
+    far = stray(edit rng)
+    (x, y) = [(far.x, 0), (0, far.y), (far.x, far.y)][rng.below(3)]
+    if max(x.abs(), y.abs()) < 20_000 { continue }
+    others.append(scattered(edit rng, 1 + rng.below(3), 100).map(point => {
+      Point { x: x + point.x, y: y + point.y, weight: point.weight }
+    }))
+  }
+
+  expect turns_left(points + others, 1_000) < turns_left(points, 1_000) + 50
 }

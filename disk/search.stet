@@ -23,7 +23,7 @@ pub fn best_center(points: [Point], diameter: Length) -> Known {
 
   Survey { known, leads } = survey(sites)
   var best = known
-  if sites.required_count == 0 and (known?.total else 0) <= 0 { best = clear_of(points, diameter) }
+  if sites.required_count == 0 and known is none { best = clear_of(points, diameter) }
 
   if best_of_turns(sites, leads, best?.total) is some(spot) {
     return Known { center: center_for(spot, points, diameter), total: spot.total }

@@ -62,3 +62,24 @@ fn is_neighbor(site: Site, pivot: Site, diameter: Length) -> Bool {
   // The first two tests keep the squares from overflowing.
   x.abs() <= diameter and y.abs() <= diameter and 0 < x * x + y * y <= i128(diameter) * diameter
 }
+
+// Returns the sites' indexes, in groups that are more than a diameter from each other. No group
+// spans more than a diameter for each site that there is, however far apart the sites are.
+pub fn Sites.groups(self) -> List<List<Size>> {
+  strips = @split_at_gaps(List.filled_by(@all.size, i => i), site => site.x)
+  strips.flat_map(strip => @split_at_gaps(strip, site => site.y))
+}
+
+// Sorts some sites along an axis, and parts them at each gap that's wider than the disk.
+fn Sites.split_at_gaps(self, indexes: [Size], along: pure fn(Site) -> Int) -> List<List<Size>> {
+  var sorted = indexes.map(i => (along(@all[i]), i))
+  sorted.sort_by_int(((place, _)) => place)
+
+  var runs = List<List<Size>>()
+  for k, (place, i) in sorted {
+    if k == 0 or i128(place) - sorted[k - 1].0 > @diameter { runs.push([]) }
+    runs[runs.size - 1].push(i)
+  }
+
+  runs
+}

@@ -33,3 +33,29 @@ test "the ends of an Int's range aren't neighbors" {
   sites = Sites(ends.map(end => Point { x: end, y: end }), each(0, 1, Int.max_value()))
   expect sites.all.all(site => sites.neighbors(site).is_empty())
 }
+
+test "each site is in one group, with all of its neighbors" (
+  spots: [(Coordinate, Coordinate); 8],
+  diameter: Diameter,
+) {
+  sites = Sites(spots.map(((x, y)) => Point { x, y }), diameter)
+  groups = sites.groups()
+  expect groups.flat_map(group => group).sorted() == List.filled_by(sites.all.size, i => i)
+  for group in groups {
+    members = group.map(i => sites.all[i])
+    for site in members {
+      expect sites.neighbors(site).all(neighbor => members.has(neighbor))
+    }
+  }
+}
+
+test "a group spans at most a diameter for each site" (points: List<Point>, diameter: Length) {
+  sites = Sites(points, diameter)
+  limit = i128(diameter) * sites.all.size
+  for group in sites.groups() {
+    members = group.map(i => sites.all[i])
+    for a in members {
+      expect members.all(b => i128(a.x) - b.x <= limit and i128(a.y) - b.y <= limit)
+    }
+  }
+}

@@ -6,6 +6,8 @@
 // the known center's, or is found in the turn about some lead.
 //
 // Floats are safe here, since a site that's within rounding of a border is always left in doubt.
+// Rounding grows with the first square, so each group of sites gets a survey of its own. Otherwise
+// one far site would leave a whole crowd in doubt.
 
 import big { Integer }
 import ../position { Position }
@@ -17,7 +19,8 @@ pub data Known { center: Position, total: i128 }
 // The turn about the site with this index needn't be made once a total of `bound` is known.
 pub data Lead { site: Size, bound: i128 }
 
-// The leads are in falling order of bound.
+// `known` is none unless it beats covering nothing, where that's allowed. The leads are in falling
+// order of bound.
 pub data Survey { known: Known?, leads: List<Lead> }
 
 // As a share of the first square's size, this is some hundred times any rounding error.
@@ -26,8 +29,8 @@ const relative_margin = 1e-13
 // After this many splits a square is smaller than the margin, so another would settle nothing.
 const max_splits = 44
 
-// A site, at its offset from the middle of all the sites.
-type Mark { x: F64, y: F64, weight: i128, is_required: Bool, site: Size }
+// A site, at its offset from the middle of its group. `member` is its place in the group.
+type Mark { x: F64, y: F64, weight: i128, is_required: Bool, member: Size }
 
 type Sum { total: i128 = 0, count: Int = 0, required_count: Int = 0 }
 
@@ -37,17 +40,38 @@ type Square { x: F64, y: F64, half: F64, sure: Sum, bound: i128 }
 
 type Middle { x: F64, y: F64, total: i128 }
 
-// `bounds` has an entry for each site, which is none unless the site is a lead.
-type Search { radius: F64, margin: F64, required_count: Int, best: Middle?, bounds: List<i128?> }
+// `to_beat` is the best total so far in any group, and `best` is where it was found, if that was in
+// this one. `bounds` has an entry for each member, which is none unless it's a lead.
+type Search {
+  radius: F64,
+  margin: F64,
+  required_count: Int,
+  to_beat: i128?,
+  best: Middle?,
+  bounds: List<i128?>,
+}
 
 pub fn survey(sites: Sites) -> Survey {
-  require sites.diameter > 0, not sites.all.is_empty()
+  require sites.diameter > 0
 
-  (origin_x, reach_x) = middle_and_reach(sites.all.map(site => site.x))
-  (origin_y, reach_y) = middle_and_reach(sites.all.map(site => site.y))
-  var marks = List.filled_by(sites.all.size, site => {
-    Site { x, y, weight, is_required, .. } = sites.all[site]
-    Mark { x: F64(x - origin_x), y: F64(y - origin_y), weight, is_required, site }
+  // The richest go first, since a good total rules out more of the rest.
+  var groups = sites.groups()
+  groups.sort_by(group => -group.sum(i => max(sites.all[i].weight, 0)))
+
+  var found = Survey { known: none, leads: [] }
+  for group in groups { found.add_group(group, sites) }
+  found.leads.sort_by(lead => -lead.bound)
+  found
+}
+
+// A center is only kept if it covers a required site or has a total above 0. So it covers a site of
+// this group, and can't reach those of any other.
+fn Survey.add_group(edit self, group: [Size], sites: Sites) {
+  (origin_x, reach_x) = middle_and_reach(group.map(i => sites.all[i].x))
+  (origin_y, reach_y) = middle_and_reach(group.map(i => sites.all[i].y))
+  var marks = List.filled_by(group.size, member => {
+    Site { x, y, weight, is_required, .. } = sites.all[group[member]]
+    Mark { x: F64(x - origin_x), y: F64(y - origin_y), weight, is_required, member }
   })
 
   // A power of two keeps the middle of every square exact, and whole while that's possible.
@@ -56,6 +80,7 @@ pub fn survey(sites: Sites) -> Survey {
     radius: F64(sites.diameter) / 2.0,
     margin: half * relative_margin,
     required_count: sites.required_count,
+    to_beat: if sites.required_count == 0 { @known?.total else 0 } else { @known?.total },
     best: none,
     bounds: List.filled(marks.size, none),
   }
@@ -64,21 +89,19 @@ pub fn survey(sites: Sites) -> Survey {
     search.explore(whole, edit marks, max_splits)
   }
 
-  var leads = List<Lead>()
-  for site, entry in search.bounds {
-    if entry is some(bound) { leads.push(Lead { site, bound }) }
+  for member, entry in search.bounds {
+    if entry is some(bound) { @leads.push(Lead { site: group[member], bound }) }
   }
 
-  leads.sort_by(lead => -lead.bound)
-  known =
-    search.best.map(best => Known { center: best.position(origin_x, origin_y), total: best.total })
-  Survey { known, leads }
+  if search.best is some(best) {
+    @known = Known { center: best.position(origin_x, origin_y), total: best.total }
+  }
 }
 
 // Returns a whole number in the middle of some others, and how far the farthest is from it.
 fn middle_and_reach(numbers: [Int]) -> (i128, i128) {
-  least = i128(numbers.min() else panic("there is a site"))
-  greatest = i128(numbers.max() else panic("there is a site"))
+  least = i128(numbers.min() else panic("a group has a site"))
+  greatest = i128(numbers.max() else panic("a group has a site"))
   middle = (least + greatest).floor_div(2)
   (middle, greatest - middle)
 }
@@ -104,7 +127,7 @@ fn Search.explore(edit self, square: Square, edit marks: [Mark], splits_left: Si
 
   if splits_left == 0 or not @is_worth_splitting(square, doubtful_count) {
     for mark in doubtful {
-      @bounds[mark.site] = max(square.bound, @bounds[mark.site] else square.bound)
+      @bounds[mark.member] = max(square.bound, @bounds[mark.member] else square.bound)
     }
 
     return
@@ -133,7 +156,7 @@ fn Search.move_doubtful_to_front(self, square: Square, edit marks: [Mark]) -> Si
   count
 }
 
-fn Search.is_beaten(self, bound: i128) -> Bool { @best is some(best) and best.total >= bound }
+fn Search.is_beaten(self, bound: i128) -> Bool { @to_beat is some(total) and total >= bound }
 
 // A site is in doubt in a number of squares that doubles with each split. This stops when following
 // it further would cost about as much as its turn, which visits every site nearby.
@@ -169,6 +192,7 @@ fn Search.try_middle(edit self, square: Square, doubtful: [Mark]) {
 
   if at_worst.required_count == @required_count and not @is_beaten(at_worst.total) {
     @best = Middle { x: square.x, y: square.y, total: at_worst.total }
+    @to_beat = at_worst.total
   }
 }
 

@@ -4,7 +4,14 @@ import ../window { Disk, Point }
 // A search whose first square has this half.
 fn search_for(diameter: Int, half: i128) -> Search {
   margin = F64(half) * relative_margin
-  Search { radius: F64(diameter) / 2.0, margin, required_count: 0, best: none, bounds: [] }
+  Search {
+    radius: F64(diameter) / 2.0,
+    margin,
+    required_count: 0,
+    to_beat: none,
+    best: none,
+    bounds: [],
+  }
 }
 
 // Returns the position that's this many of the smallest possible halves from the origin.
@@ -42,7 +49,7 @@ test "a site is only called covered or missed if it exactly is" (seed: u64) {
         y: nudged(edit rng, corner.y + search.radius * angle.sin()),
       }
 
-      mark = Mark { x: F64(point.x), y: F64(point.y), weight: 1, is_required: false, site: 0 }
+      mark = Mark { x: F64(point.x), y: F64(point.y), weight: 1, is_required: false, member: 0 }
       (is_covered, is_in_doubt) = search.reach(mark, x, y, half)
       expect is_in_doubt or is_covered == disk.covers(point)
     }

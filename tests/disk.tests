@@ -100,6 +100,20 @@ test "it agrees with the model on crowded points at the ends of an Int's range" 
   expect_best(points, rng.below(12), 40)
 }
 
+test "it agrees with the model on clusters that are just in or out of each other's reach" (
+  seed: u64,
+) {
+  var rng = random.new(seed)
+  diameter = 1 + rng.below(6)
+  step = diameter + 1 + rng.below(2)
+  count = 1 + rng.below(10)
+  points = scattered(edit rng, count, 2).map(point => {
+    Point { ..point, x: point.x + step * rng.below(3), y: point.y + step * rng.below(3) }
+  })
+
+  expect_best(points, diameter, 40)
+}
+
 // These are on the border of a disk of diameter 10, but for its center.
 const on_one_border = [
   (5, 0),

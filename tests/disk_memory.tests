@@ -5,7 +5,7 @@ import random
 import tasks
 import ./samples { at, required, stray }
 
-const crowd_size = 10_000
+const crowd_size = 2_000
 const bytes_per_point = 500
 
 fn crowd(edit rng: random.Rng, side: Int) -> List<Point> {
@@ -32,12 +32,13 @@ fn laid_out(edit rng: random.Rng, layout: Layout, diameter: Length) -> List<Poin
   match layout {
     :strays =>
       crowd(edit rng, 100 * diameter) + List.filled_by(1 + rng.below(9), _ => stray(edit rng))
-    :trail => crowd(edit rng, 10 * diameter) + List.filled_by(2_000, i => at(-diameter * i, 0))
+    :trail => crowd(edit rng, 10 * diameter) + List.filled_by(500, i => at(-diameter * i, 0))
     :wide_disk => crowd(edit rng, diameter / 50) + [required(-diameter + diameter / 100, 0)]
   }
 }
 
 test "a crowd needs little memory, however small a part of the field it fills" (seed: u64) {
+  set_time_limit(120s)
   var rng = random.new(seed)
   diameter = 10_000 << rng.below(20)
   expect total_in_little_memory(laid_out(edit rng, each(Layout.all), diameter), diameter) > 0

@@ -37,6 +37,18 @@ test "nor when the disk is so large that its border is nearly straight" (seed: u
   expect_same_as_every_turn(scattered(edit rng, 10, 8), 1 << (6 + rng.below(57)))
 }
 
+// A center that covers nothing in its own group might cover another group's penalty.
+test "the survey only knows a center that covers something, and has at least its total" (
+  seed: u64,
+) {
+  var rng = random.new(seed)
+  points = scattered(edit rng, 12, 12).map(point => Point { ..point, weight: point.weight - 3 })
+  diameter = 1 + rng.below(6)
+  known = survey(Sites(points, diameter)).known else return
+  there = Disk { center: known.center, diameter }.tally(points)
+  expect not there.covered.is_empty() and there.total >= known.total
+}
+
 fn crowd(edit rng: random.Rng) -> List<Point> {
   List.filled_by(2_000, _ => Point { x: rng.below(10_000), y: rng.below(10_000) })
 }

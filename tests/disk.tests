@@ -40,6 +40,12 @@ test "it covers nothing if nothing is worth covering" {
   expect place_disk(ring + [at(0, 0)], 10).covered.is_empty()
 }
 
+test "it covers nothing if the only gain is deep in a field of penalties" {
+  field = List.filled_by(225, i => at(i % 15, i / 15, -9))
+  best = place_disk(field + [at(7, 7, 10)], each(4, 6, 20))
+  expect best.covered.is_empty() and best.total == 0
+}
+
 test "a disk of no size covers the points at one spot" {
   expect place_disk([at(0, 0, 4), at(1, 0, 3), at(1, 0, 2)], 0).covered == [1, 2]
   expect place_disk([required(0, 0, -4), at(1, 0, 3)], 0).total == -4

@@ -8,7 +8,7 @@ import ./turn { Spot }
 
 // With 64-bit coordinates, two different crossings are more than 2^-600 of a turn apart, and the
 // room beside the moment halfway between them is at least about the square of that. That's an
-// argument and not a proof. The hardest input that we know takes about 250, and is in center.tests.
+// argument and not a proof. The hardest input that we know takes about 310, and is in center.tests.
 const max_halvings = 2_000
 
 // Returns a center at which the disk covers every required point, and has the spot's total.

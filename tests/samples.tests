@@ -39,3 +39,9 @@ pub fn cusp(radius: Int) -> List<Point> {
     at(1, radius, -1),
   ]
 }
+
+// Points for which one turn picks a piece about 1 / radius⁴ wide. The first penalty leaves the gain
+// a thin crescent, and the second cuts off all but the tip of one end.
+pub fn crescent(radius: Int) -> List<Point> {
+  [at(-1, -radius, 3), at(1, -radius, -3), at(-radius, 0, -1)]
+}

@@ -43,6 +43,17 @@ test "it refuses just when some three points don't fit" (spots: [(Coordinate, Co
   }
 }
 
+// The claims would allow a third point to be named beside two that already don't fit.
+test "three points are only blamed if each two of them fit" (spots: [(Coordinate, Coordinate); 6]) {
+  points = spots.map(((x, y)) => required(x, y))
+  for diameter in 0..18 {
+    :too_spread_out(a, b, c) = refusal(points, diameter) else continue
+    for (p, q) in [(a, b), (b, c), (c, a)] {
+      expect three_fit(points[p], points[q], points[q], diameter)
+    }
+  }
+}
+
 // The circle through a triangle's corners has the diameter abc / (2 * area).
 fn three_fit(a: Point, b: Point, c: Point, diameter: Int) -> Bool {
   sides = [(a, b), (b, c), (c, a)].map(((p, q)) => (p.x - q.x).pow(2) + (p.y - q.y).pow(2)).sorted()

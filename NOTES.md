@@ -9,6 +9,9 @@
   radius and the halves between them.
 - **May the window cover nothing?** We say yes. If no point is required and nothing is worth
   covering, the best total is 0.
+- **How fast does a disk have to be?** The spec gives no sizes. We always find the exact best, even
+  on the inputs for which README.md says that takes hours. The alternatives are a second search for
+  very wide disks, or a limit on work that fails the call.
 
 ## Rules that must always hold
 1. The total is exactly the sum of the listed points' weights.

@@ -4,6 +4,7 @@ pub module
 
 import ./disk/fit as disk_fit
 import ./disk/search as disk_search
+import ./limits as limit_types
 import ./position
 import ./rectangle/fit as rectangle_fit
 import ./rectangle/sweep as rectangle_sweep
@@ -12,16 +13,23 @@ import ./window { adds_up, is_allowed_corner, is_in_disk, is_in_rectangle, weigh
 
 pub type Point = window.Point
 pub type Length = window.Length
+pub type Bounds = limit_types.Bounds
+pub type Limits = limit_types.Limits
 pub type Position = position.Position
 pub type Rectangle = window.Rectangle
 pub type Disk = window.Disk
 pub type Placement<Window> = window.Placement<Window>
 pub type Refusal = refusal.Refusal
 
-// Returns a placement of an upright rectangle that covers every required point, and that no other
-// such placement beats. If no weight is negative, its corner is on whole numbers.
-pub fn place_rectangle(points: [Point], width: Length, height: Length) -> Placement<Rectangle>
-    fails Refusal {
+// Returns a placement of an upright rectangle that obeys the limits and covers every required
+// point, and that no other such placement beats. If no weight is negative, its corner is on whole
+// numbers.
+pub fn place_rectangle(
+  points: [Point],
+  width: Length,
+  height: Length,
+  limits: Limits = Limits {},
+) -> Placement<Rectangle> fails Refusal {
   claim if succeeds {
     result.window.width == width
       and result.window.height == height
@@ -38,22 +46,31 @@ pub fn place_rectangle(points: [Point], width: Length, height: Length) -> Placem
     every i, point in points { result.covered.has(i) or not point.is_required }
   }
 
-  // No corner that covers the required points has a greater total.
+  claim if succeeds { limits.allow_corner(result.window.corner, width, height) }
+
+  // No corner that obeys the limits and covers the required points has a greater total.
   claim if succeeds {
     every corner: Position {
-      if is_allowed_corner(points, corner, width, height) {
+      if limits.allow_corner(corner, width, height)
+          and is_allowed_corner(points, corner, width, height) {
         weight_in_rectangle(points, corner, width, height) <= result.total
       }
     }
   }
 
   claim if succeeds and points.all(point => point.weight >= 0) { result.window.corner.is_whole() }
-  claim if fails reason { reason.is_true_of_rectangle(points, width, height) }
+  claim if fails reason { reason.is_true_of_rectangle(points, width, height, limits) }
+
+  // Of several true reasons, the first is given.
+  claim if fails reason {
+    (reason is :no_room) == not rectangle_fit.has_room(width, height, limits)
+      and if reason is :beyond_limits(_) { rectangle_fit.fits(points, width, height) }
+  }
 
   // Nobody is turned away who could have been served.
   claim if fails {
     every corner: Position {
-      any point in points {
+      not limits.allow_corner(corner, width, height) or any point in points {
         point.is_required and not is_in_rectangle(point, corner, width, height)
       }
     }
@@ -63,9 +80,9 @@ pub fn place_rectangle(points: [Point], width: Length, height: Length) -> Placem
   claim never panics except ["deep recursion"]
   claim terminates
 
-  if rectangle_fit.refusal(points, width, height) is some(reason) { fail reason }
+  if rectangle_fit.refusal(points, width, height, limits) is some(reason) { fail reason }
 
-  corner = rectangle_sweep.best_corner(points, width, height)
+  corner = rectangle_sweep.best_corner(points, width, height, limits)
   Rectangle { corner, width, height }.tally(points)
 }
 

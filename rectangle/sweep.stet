@@ -5,6 +5,7 @@
 
 part proofs/corner, proofs/sweep
 
+import ../limits { Extent, Limits }
 import ../position { Position }
 import ../window { Length, Point, is_allowed_corner, is_in_rectangle, weight_in_rectangle }
 import ./axis { Axis, Halves, Span, covering, reaches }
@@ -18,11 +19,14 @@ type Best { total: i128, column: Size, row: Size }
 
 // Of equal totals the sweep keeps the first, which is one that a point has just entered unless a
 // penalty has just left. So only penalties lead to half positions.
-pub fn best_corner(points: [Point], width: Length, height: Length) -> Position {
+pub fn best_corner(points: [Point], width: Length, height: Length, limits: Limits) -> Position {
   proved require fit.fits(points, width, height)
+  proved require fit.has_room(width, height, limits), fit.is_in_bounds(points, limits)
   claim is_allowed_corner(points, result, width, height)
+  claim limits.allow_corner(result, width, height)
   claim every other: Position {
-    if is_allowed_corner(points, other, width, height) {
+    if is_allowed_corner(points, other, width, height)
+        and limits.allow_corner(other, width, height) {
       weight_in_rectangle(points, other, width, height)
         <= weight_in_rectangle(points, result, width, height)
     }
@@ -30,13 +34,13 @@ pub fn best_corner(points: [Point], width: Length, height: Length) -> Position {
 
   claim if points.all(point => point.weight >= 0) { result.is_whole() }
 
-  if points.is_empty() { return Position.at(0, 0) }
+  if points.is_empty() and limits.bounds is none { return Position.at(0, 0) }
 
-  across = allowed(points, point => point.x, width)
-  up = allowed(points, point => point.y, height)
+  across = allowed(points, point => point.x, width, limits.across())
+  up = allowed(points, point => point.y, height, limits.up())
   (x, y) = best_halves(points, width, height, across, up)
   corner = Position.at(x, y, 2)
-  proof best_of_halves_is_best(points, width, height, across, up, x, y, corner)
+  proof best_of_halves_is_best(points, width, height, limits, across, up, x, y, corner)
   proof if points.all(point => point.weight >= 0) {
     first_best_is_whole(points, width, height, across, up, x, y, corner)
   }
@@ -92,24 +96,41 @@ fn bands_of(points: [Point], rows: Axis) -> List<Band> {
   bands
 }
 
-// Returns the positions along an axis that keep the required points covered. If there are no such
-// points, it returns enough positions to include one that covers nothing.
-fn allowed(points: [Point], along: pure fn(Point) -> Int, length: Length) -> Halves {
-  proved require not points.is_empty()
+// Returns the positions along an axis that keep the required points covered, and the rectangle in
+// its bounds. If there are neither, it returns enough positions to include one that covers nothing.
+fn allowed(
+  points: [Point],
+  along: pure fn(Point) -> Int,
+  length: Length,
+  extent: Extent?,
+) -> Halves {
+  proved require not points.is_empty() or extent is not none
+  proved require if extent is some(Extent { low, high }) {
+    high - low >= length
+      and every point in points { low <= along(point) <= high or not point.is_required }
+  }
+
   proved require every a in points {
     every b in points {
       if a.is_required and b.is_required { along(b) - along(a) <= length }
     }
   }
 
-  claim result.is_usable() and is_enough(result, points, along, length)
+  claim result.is_usable() and is_enough(result, points, along, length, extent)
+
+  inside = extent.map(ends => Halves {
+    start: 2 * i128(ends.low),
+    end: 2 * (i128(ends.high) - length) + 1,
+  })
 
   if fit.outermost_required(points, along) is some((least, greatest)) {
-    return Halves {
-      start: covering(along(points[greatest]), length).start,
-      end: covering(along(points[least]), length).end,
-    }
+    start = covering(along(points[greatest]), length).start
+    end = covering(along(points[least]), length).end
+    room = inside else return Halves { start, end }
+    return Halves { start: max(start, room.start), end: min(end, room.end) }
   }
+
+  if inside is some(room) { return room }
 
   var least = along(points[0]), greatest = least
   for point in points {

@@ -1,13 +1,19 @@
 // A slow, plain answer for rectangles, which shares no code with the package.
 
-import catchment { Point }
+import catchment { Limits, Point }
 
 // Returns the greatest total of any allowed placement, or none if there is no such placement.
-pub fn best_total(points: [Point], width: Int, height: Int) -> i128? {
-  var totals = List<i128>()
-  bottoms = edges_to_try(points.map(point => point.y), height)
-  for left in edges_to_try(points.map(point => point.x), width) {
+pub fn best_total(points: [Point], width: Int, height: Int, limits: Limits = Limits {}) -> i128? {
+  var totals = List<i128>(), xs = points.map(point => point.x), ys = points.map(point => point.y)
+  if limits.bounds is some(bounds) {
+    xs.extend([bounds.min_x, bounds.max_x])
+    ys.extend([bounds.min_y, bounds.max_y])
+  }
+
+  bottoms = edges_to_try(ys, height)
+  for left in edges_to_try(xs, width) {
     for bottom in bottoms {
+      if not obeys(limits, left, bottom, width, height) { continue }
       if total_at(points, left, bottom, width, height) is some(total) { totals.push(total) }
     }
   }
@@ -26,6 +32,15 @@ fn edges_to_try(coordinates: [Int], length: Int) -> List<i128> {
   }
 
   edges.keys()
+}
+
+// The corner is in thirds.
+fn obeys(limits: Limits, left: i128, bottom: i128, width: Int, height: Int) -> Bool {
+  bounds = limits.bounds else return true
+  left >= 3 * i128(bounds.min_x)
+    and bottom >= 3 * i128(bounds.min_y)
+    and left + 3 * i128(width) <= 3 * i128(bounds.max_x)
+    and bottom + 3 * i128(height) <= 3 * i128(bounds.max_y)
 }
 
 fn total_at(points: [Point], left: i128, bottom: i128, width: Int, height: Int) -> i128? {

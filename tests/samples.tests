@@ -1,6 +1,6 @@
-// Points for the tests.
+// Points and limits for the tests.
 
-import catchment { Point }
+import catchment { Bounds, Limits, Point }
 import random
 
 pub fn at(x: Int, y: Int, weight: Int = 1) -> Point { Point { x, y, weight } }
@@ -44,4 +44,23 @@ pub fn cusp(radius: Int) -> List<Point> {
 // a thin crescent, and the second cuts off all but the tip of one end.
 pub fn crescent(radius: Int) -> List<Point> {
   [at(-1, -radius, 3), at(1, -radius, -3), at(-radius, 0, -1)]
+}
+
+pub fn inside(min_x: Int, min_y: Int, max_x: Int, max_y: Int) -> Limits {
+  Limits { bounds: Bounds { min_x, min_y, max_x, max_y } }
+}
+
+// Returns bounds near the origin for a window of this size. They leave it up to `play` to move in,
+// and often nothing, or too little to fit.
+pub fn bounds_for(edit rng: random.Rng, width: Int, height: Int, play: Int) -> Bounds {
+  (min_x, max_x) = ends_for(edit rng, width, play)
+  (min_y, max_y) = ends_for(edit rng, height, play)
+  Bounds { min_x, min_y, max_x, max_y }
+}
+
+fn ends_for(edit rng: random.Rng, length: Int, play: Int) -> (Int, Int) {
+  span = length
+    + if rng.below(4) == 0 { [-1, 0, 0, 0, 1, 1][rng.below(6)] } else { rng.below(play + 1) }
+  low = rng.below(5) - 2 - span / 2
+  (low, low + span)
 }

@@ -1,4 +1,4 @@
-// Why the best cell has the best corner in the whole plane.
+// Why the best cell has the best corner that the limits allow.
 
 part of sweep
 
@@ -33,30 +33,38 @@ spec fn is_best_in(
     }
 }
 
-// The positions all keep the required points. Any other position loses one, or if there are none,
-// covers nothing, as the first of these does.
+// Whether a position along one axis keeps the required points, and stays in the bounds.
+spec fn is_allowed_along(
+  position: Int,
+  points: [Point],
+  along: pure fn(Point) -> Int,
+  length: Int,
+  extent: Extent?,
+) -> Bool {
+  (every point in points {
+    reaches(position, along(point), length) or not point.is_required
+  }) and if extent is some(ends) { 2 * ends.low <= position <= 2 * (ends.high - length) }
+}
+
+// These are just the allowed positions. If all are allowed, then any other covers nothing, as the
+// first of these does.
 spec fn is_enough(
   positions: Halves,
   points: [Point],
   along: pure fn(Point) -> Int,
   length: Int,
+  extent: Extent?,
 ) -> Bool {
   if positions.start % 2 != 0 { return false }
-  if not points.any(point => point.is_required) {
+  if extent is none and not points.any(point => point.is_required) {
     return every point in points {
       positions.start < 2 * (along(point) - length) and 2 * along(point) < positions.end
     }
   }
 
-  (every point in points {
-    if point.is_required {
-      2 * (along(point) - length) <= positions.start and positions.end <= 2 * along(point) + 1
-    }
-  })
-    and (any point in points {
-      point.is_required and positions.start == 2 * (along(point) - length)
-    })
-    and any point in points { point.is_required and positions.end == 2 * along(point) + 1 }
+  every position: Int {
+    positions.has(position) == is_allowed_along(position, points, along, length, extent)
+  }
 }
 
 spec fn unsorted_bands(points: [Point], spans: [Span], count: Int) -> [Band] {
@@ -185,18 +193,21 @@ proof fn best_of_halves_is_best(
   points: [Point],
   width: Int,
   height: Int,
+  limits: Limits,
   across: Halves,
   up: Halves,
   x: Int,
   y: Int,
   corner: Position,
 ) {
-  require is_enough(across, points, point => point.x, width),
-    is_enough(up, points, point => point.y, height)
+  require is_enough(across, points, point => point.x, width, limits.across()),
+    is_enough(up, points, point => point.y, height, limits.up())
   require is_best_in(points, width, height, across, up, x, y), corner.is_at(x, y, 2)
   claim is_allowed_corner(points, corner, width, height)
+  claim limits.allow_corner(corner, width, height)
   claim every other: Position {
-    if is_allowed_corner(points, other, width, height) {
+    if is_allowed_corner(points, other, width, height)
+        and limits.allow_corner(other, width, height) {
       weight_in_rectangle(points, other, width, height)
         <= weight_in_rectangle(points, corner, width, height)
     }
@@ -207,7 +218,8 @@ proof fn best_of_halves_is_best(
   halves_are_kept(corner.x_numerator.value(), corner.denominator.value(), x)
   halves_cover_the_same(points, width, height, corner, x, y)
   prove every other: Position {
-    if is_allowed_corner(points, other, width, height) {
+    if is_allowed_corner(points, other, width, height)
+        and limits.allow_corner(other, width, height) {
       weight_in_rectangle(points, other, width, height) <= total_at(points, width, height, x, y)
     }
   } by {

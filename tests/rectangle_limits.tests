@@ -1,0 +1,82 @@
+import catchment { Bounds, Length, Limits, Point, Position, Refusal, place_rectangle }
+import random
+import ./rectangle_model
+import ./samples { at, bounds_for, inside, required, scattered }
+import ./verdicts { expect_first_true_reason, expect_obeys }
+
+test "the best crop inside the picture isn't the best one pushed back in" {
+  points = [at(1, 2, 5), at(3, 2, -4), at(8, 2, 3)]
+  expect place_rectangle(points, 4, 4).total == 5
+
+  best = place_rectangle(points, 4, 4, inside(0, 0, 10, 4))
+  expect best.covered == [2] and best.total == 3
+  expect best.window.corner.to_ints() is some((x, 0)) and 4 <= x <= 6
+}
+
+test "a rectangle that fills its bounds can't dodge a penalty, or reach outside" {
+  points = [at(2, 2, -3), at(9, 9, 10)]
+  best = place_rectangle(points, 4, 4, inside(0, 0, 4, 4))
+  expect best.window.corner == Position.at(0, 0) and best.covered == [0] and best.total == -3
+  expect place_rectangle(points, 5, 4, inside(0, 0, 4, 4)) fails :no_room
+}
+
+test "bounds alone still allow a corner on a half" {
+  best = place_rectangle([at(0, 0, -5), at(1, 0, 3), at(2, 0, -4)], 1, 0, inside(0, 0, 2, 0))
+  expect best.window.corner == Position.at(1, 0, 2)
+}
+
+test "bounds that are inside out have no room, even for a rectangle of no size" {
+  expect place_rectangle([], 0, 0, each(inside(1, 0, 0, 0), inside(0, 1, 0, 0))) fails :no_room
+  expect place_rectangle([], 0, 0, inside(7, 8, 7, 8)).window.corner == Position.at(7, 8)
+}
+
+test "the first reason that applies is given" {
+  points = [required(0, 0), required(9, 0)]
+  expect place_rectangle(points, 8, 1, inside(0, 0, 7, 1)) fails :no_room
+  expect place_rectangle(points, 8, 1, inside(0, 0, 8, 1)) fails :too_wide(0, 1)
+  expect place_rectangle(points, 9, 1, inside(-1, 0, 8, 1)) fails :beyond_limits([1])
+}
+
+fn unlimited_refusal(points: [Point], width: Length, height: Length) -> Refusal? {
+  _ = place_rectangle(points, width, height) catch reason { return reason }
+  none
+}
+
+fn expect_best(points: [Point], width: Length, height: Length, limits: Limits) {
+  wanted = rectangle_model.best_total(points, width, height, limits)
+  best = place_rectangle(points, width, height, limits) catch reason {
+    expect wanted is none
+    expect_first_true_reason(reason, points, unlimited_refusal(points, width, height), group => {
+      rectangle_model.best_total(group, width, height, limits) is not none
+    })
+
+    return
+  }
+
+  expect best.total == wanted
+  for i, point in points { expect best.covered.has(i) or not point.is_required }
+  expect_obeys(limits, best.window.corner, 0, (2 * i128(width), 2 * i128(height)))
+}
+
+test "it agrees with the model on crowded points" (seed: u64) {
+  var rng = random.new(seed)
+  (count, side) = (rng.below(30), 1 + rng.below(14))
+  (width, height) = (rng.below(9), rng.below(9))
+  points = scattered(edit rng, count, side)
+  expect_best(points, width, height, Limits { bounds: bounds_for(edit rng, width, height, 8) })
+}
+
+test "it agrees with the model on any numbers" (
+  points: [Point; 5],
+  width: Length,
+  height: Length,
+  limits: Limits,
+) {
+  expect_best(points, width, height, limits)
+
+  free = points.map(point => Point { ..point, is_required: false })
+  expect_best(free, width, height, limits)
+
+  bounds = Bounds { min_x: Int.min_value(), min_y: -1, max_x: 0, max_y: Int.max_value() }
+  expect_best(free, width, height, Limits { ..limits, bounds })
+}

@@ -5,8 +5,9 @@ import ./position { Position }
 // The least and greatest x and y of a picture or a stage.
 pub data Bounds { min_x: Int, min_y: Int, max_x: Int, max_y: Int }
 
-// The whole window has to lie inside the bounds, and may touch their edge.
-pub data Limits { bounds: Bounds? = none }
+// The whole window has to lie inside the bounds, and may touch their edge. On whole numbers, a
+// rectangle's corner or a disk's center has a whole x and y.
+pub data Limits { bounds: Bounds? = none, on_whole_numbers: Bool = false }
 
 // The bounds along one axis.
 internal data Extent { low: Int, high: Int }
@@ -32,6 +33,7 @@ internal fn Bounds.has(self, x: Int, y: Int) -> Bool {
 }
 
 pub spec fn Limits.allow_corner(self, corner: Position, width: Int, height: Int) -> Bool {
+  if @on_whole_numbers and not corner.is_whole() { return false }
   bounds = @bounds else return true
   (x, y) = (corner.x_numerator.value(), corner.y_numerator.value())
   scale = corner.denominator.value()

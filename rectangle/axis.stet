@@ -10,6 +10,10 @@ import ../window { Length }
 // The positions start..end, in halves.
 pub data Halves { start: i128, end: i128 }
 
+// How many halves the rectangle moves at a time. With 2, a half counts as the whole position before
+// it, so every stretch has a whole one.
+pub type Step = Int where 1 <= it <= 2
+
 // The stretches start..end.
 pub data Span { start: Size, end: Size }
 
@@ -34,8 +38,8 @@ pub spec fn Halves.has(self, position: Int) -> Bool { @start <= position < @end 
 pub spec fn Span.has(self, stretch: Int) -> Bool { @start <= stretch < @end }
 
 // Whether the rectangle reaches over a coordinate when its low edge is at the position.
-pub spec fn reaches(position: Int, coordinate: Int, length: Int) -> Bool {
-  position <= 2 * coordinate <= position + 2 * length
+pub spec fn reaches(position: Int, coordinate: Int, length: Int, step: Int) -> Bool {
+  2 * (coordinate - length) <= position < 2 * coordinate + step
 }
 
 // The positions that the axis cuts up.
@@ -50,24 +54,24 @@ pub spec fn Axis.stretch_of(self, position: Int) -> Int {
 }
 
 // Each coordinate's span has just the stretches in which the rectangle reaches over it.
-pub spec fn Axis.tracks(self, coordinates: [Int], length: Int) -> Bool {
+pub spec fn Axis.tracks(self, coordinates: [Int], length: Int, step: Int) -> Bool {
   @spans.size == coordinates.size and every i, span in @spans {
     every position in @allowed().start..@allowed().end {
-      span.has(@stretch_of(position)) == reaches(position, coordinates[i], length)
+      span.has(@stretch_of(position)) == reaches(position, coordinates[i], length, step)
     }
   }
 }
 
 // Returns the positions of the rectangle's low edge at which it reaches over a coordinate.
-pub fn covering(coordinate: Int, length: Length) -> Halves {
-  Halves { start: 2 * (i128(coordinate) - length), end: 2 * i128(coordinate) + 1 }
+pub fn covering(coordinate: Int, length: Length, step: Step) -> Halves {
+  Halves { start: 2 * (i128(coordinate) - length), end: 2 * i128(coordinate) + step }
 }
 
 // Cuts up the allowed positions, for points whose coordinates are in rising order.
-pub fn Axis.new(coordinates: [Int], length: Length, allowed: Halves) -> Axis {
+pub fn Axis.new(coordinates: [Int], length: Length, step: Step, allowed: Halves) -> Axis {
   require allowed.start < allowed.end
   proved require allowed.is_usable(), is_in_order(coordinates)
-  claim result.allowed() == allowed and result.tracks(coordinates, length)
+  claim result.allowed() == allowed and result.tracks(coordinates, length, step)
   claim result.cuts.size <= 2 * coordinates.size + 2
   claim never panics
   claim terminates
@@ -79,14 +83,14 @@ pub fn Axis.new(coordinates: [Int], length: Length, allowed: Halves) -> Axis {
   var entered = 0
   for i, coordinate in coordinates {
     invariant i <= entered <= coordinates.size and spans.size == coordinates.size
-    invariant is_cut_up_to(cuts, coordinates, length, allowed, entered, i)
-    invariant has_spans(cuts, spans, coordinates, length, allowed, entered, i)
+    invariant is_cut_up_to(cuts, coordinates, length, step, allowed, entered, i)
+    invariant has_spans(cuts, spans, coordinates, length, step, allowed, entered, i)
 
-    leaves_at = covering(coordinate, length).end
+    leaves_at = covering(coordinate, length, step).end
     while entered < coordinates.size {
-      invariant has_spans(cuts, spans, coordinates, length, allowed, entered, i)
+      invariant has_spans(cuts, spans, coordinates, length, step, allowed, entered, i)
 
-      enters_at = covering(coordinates[entered], length).start
+      enters_at = covering(coordinates[entered], length, step).start
       if enters_at > leaves_at { break }
       spans[entered].start = cut_at(edit cuts, enters_at, allowed)
       entered += 1

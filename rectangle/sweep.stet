@@ -8,7 +8,7 @@ part proofs/corner, proofs/sweep
 import ../limits { Extent, Limits }
 import ../position { Position }
 import ../window { Length, Point, is_allowed_corner, is_in_rectangle, weight_in_rectangle }
-import ./axis { Axis, Halves, Span, covering, reaches }
+import ./axis { Axis, Halves, Span, Step, covering, reaches }
 import ./fit
 import ./peak_tree { PeakTree }
 
@@ -38,13 +38,14 @@ pub fn best_corner(points: [Point], width: Length, height: Length, limits: Limit
 
   across = allowed(points, point => point.x, width, limits.across())
   up = allowed(points, point => point.y, height, limits.up())
-  (x, y) = best_halves(points, width, height, across, up)
+  step: Step = if limits.on_whole_numbers { 2 } else { 1 }
+  (x, y) = best_halves(points, width, height, step, across, up)
   corner = Position.at(x, y, 2)
-  proof best_of_halves_is_best(points, width, height, limits, across, up, x, y, corner)
-  proof if points.all(point => point.weight >= 0) {
-    first_best_is_whole(points, width, height, across, up, x, y, corner)
+  proof if step == 2 or points.all(point => point.weight >= 0) {
+    first_best_is_whole(points, width, height, step, across, up, x, y, corner)
   }
 
+  proof best_of_halves_is_best(points, width, height, limits, step, across, up, x, y, corner)
   corner
 }
 
@@ -53,24 +54,25 @@ fn best_halves(
   points: [Point],
   width: Length,
   height: Length,
+  step: Step,
   across: Halves,
   up: Halves,
 ) -> (i128, i128) {
   proved require across.is_usable(), up.is_usable()
-  claim is_best_in(points, width, height, across, up, result.0, result.1)
+  claim is_best_in(points, width, height, step, across, up, result.0, result.1)
 
   var weighted = points.filter(point => point.weight != 0)
   weighted.sort_by_int(point => point.y)
-  rows = Axis(weighted.map(point => point.y), height, up)
+  rows = Axis(weighted.map(point => point.y), height, step, up)
   bands = bands_of(weighted, rows)
-  columns = Axis(bands.map(band => band.x), width, across)
+  columns = Axis(bands.map(band => band.x), width, step, across)
   prove every x in across.start..across.end {
     every y in up.start..up.end {
-      total_at(points, width, height, x, y)
+      total_at(points, width, height, step, x, y)
         == cell_total(bands, columns.spans, columns.stretch_of(x), rows.stretch_of(y), bands.size)
     }
   } by {
-    cell_has_its_points(points, weighted, bands, columns, rows, width, height, x, y)
+    cell_has_its_points(points, weighted, bands, columns, rows, width, height, step, x, y)
   }
 
   best = sweep(bands, columns, rows.stretch_count())
@@ -124,8 +126,8 @@ fn allowed(
   })
 
   if fit.outermost_required(points, along) is some((least, greatest)) {
-    start = covering(along(points[greatest]), length).start
-    end = covering(along(points[least]), length).end
+    start = covering(along(points[greatest]), length, 1).start
+    end = covering(along(points[least]), length, 1).end
     room = inside else return Halves { start, end }
     return Halves { start: max(start, room.start), end: min(end, room.end) }
   }
@@ -138,7 +140,7 @@ fn allowed(
     greatest = max(greatest, along(point))
   }
 
-  Halves { start: covering(least, length).start - 2, end: covering(greatest, length).end }
+  Halves { start: covering(least, length, 1).start - 2, end: covering(greatest, length, 1).end }
 }
 
 fn sweep(bands: [Band], columns: Axis, row_count: Size) -> Best {

@@ -1,7 +1,7 @@
 import catchment { Bounds, Length, Limits, Point, Position, Refusal, place_rectangle }
 import random
 import ./rectangle_model
-import ./samples { at, bounds_for, inside, required, scattered }
+import ./samples { at, bounds_for, inside, required, scattered, whole }
 import ./verdicts { expect_first_true_reason, expect_obeys }
 
 test "the best crop inside the picture isn't the best one pushed back in" {
@@ -23,6 +23,26 @@ test "a rectangle that fills its bounds can't dodge a penalty, or reach outside"
 test "bounds alone still allow a corner on a half" {
   best = place_rectangle([at(0, 0, -5), at(1, 0, 3), at(2, 0, -4)], 1, 0, inside(0, 0, 2, 0))
   expect best.window.corner == Position.at(1, 0, 2)
+}
+
+test "on whole numbers it can't slip between penalties" {
+  points = [at(0, 0, -5), required(1, 0, 3), at(2, 0, -4)]
+  free = place_rectangle(points, 1, 1)
+  expect free.covered == [1] and free.total == 3
+
+  best = place_rectangle(points, 1, 1, whole)
+  expect best.covered == [1, 2] and best.total == -1
+}
+
+test "both limits hold at the end of an Int's range" {
+  (least, most) = (Int.min_value(), Int.max_value())
+  points = [required(most, most), at(most - 10, most - 10, -2)]
+  expect place_rectangle(points, 10, 10).total == 1
+
+  limits = Limits { ..inside(least, least, most, most), on_whole_numbers: true }
+  best = place_rectangle(points, 10, 10, limits)
+  expect best.window.corner.to_ints() == (most - 10, most - 10)
+  expect best.covered == [0, 1] and best.total == -1
 }
 
 test "bounds that are inside out have no room, even for a rectangle of no size" {
@@ -63,7 +83,10 @@ test "it agrees with the model on crowded points" (seed: u64) {
   (count, side) = (rng.below(30), 1 + rng.below(14))
   (width, height) = (rng.below(9), rng.below(9))
   points = scattered(edit rng, count, side)
-  expect_best(points, width, height, Limits { bounds: bounds_for(edit rng, width, height, 8) })
+  bounds = bounds_for(edit rng, width, height, 8)
+  for limits in [Limits { bounds }, whole, Limits { ..whole, bounds }] {
+    expect_best(points, width, height, limits)
+  }
 }
 
 test "it agrees with the model on any numbers" (

@@ -21,11 +21,12 @@ pub fn best_total(points: [Point], width: Int, height: Int, limits: Limits = Lim
   totals.max()
 }
 
-// Returns, in thirds, each position at which either edge is on a point or just beside it.
+// Returns, in thirds, each position at which either edge is on a point, just beside it or a whole
+// step from it.
 fn edges_to_try(coordinates: [Int], length: Int) -> List<i128> {
   var edges = Set.of([i128(0)])
   for coordinate in coordinates {
-    for nudge in -1..=1 {
+    for nudge in [-3, -1, 0, 1, 3] {
       edges.add(3 * i128(coordinate) + nudge)
       edges.add(3 * (i128(coordinate) - length) + nudge)
     }
@@ -36,6 +37,7 @@ fn edges_to_try(coordinates: [Int], length: Int) -> List<i128> {
 
 // The corner is in thirds.
 fn obeys(limits: Limits, left: i128, bottom: i128, width: Int, height: Int) -> Bool {
+  if limits.on_whole_numbers and (left % 3 != 0 or bottom % 3 != 0) { return false }
   bounds = limits.bounds else return true
   left >= 3 * i128(bounds.min_x)
     and bottom >= 3 * i128(bounds.min_y)

@@ -46,6 +46,8 @@ pub fn crescent(radius: Int) -> List<Point> {
   [at(-1, -radius, 3), at(1, -radius, -3), at(-radius, 0, -1)]
 }
 
+pub const whole = Limits { on_whole_numbers: true }
+
 pub fn inside(min_x: Int, min_y: Int, max_x: Int, max_y: Int) -> Limits {
   Limits { bounds: Bounds { min_x, min_y, max_x, max_y } }
 }

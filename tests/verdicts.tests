@@ -7,6 +7,7 @@ import catchment { Limits, Point, Position, Refusal }
 // in y.
 pub fn expect_obeys(limits: Limits, position: Position, before: i128, after: (i128, i128)) {
   Position { x_numerator, y_numerator, denominator } = position
+  expect denominator.to_int() == 1 or not limits.on_whole_numbers
   bounds = limits.bounds else return
   for (numerator, low, high, past) in [
     (x_numerator, bounds.min_x, bounds.max_x, after.0),

@@ -18,8 +18,8 @@ spec fn entry_cut(coordinate: Int, length: Int, allowed: Halves) -> Int {
   max(allowed.start, min(2 * (coordinate - length), allowed.end))
 }
 
-spec fn exit_cut(coordinate: Int, allowed: Halves) -> Int {
-  max(allowed.start, min(2 * coordinate + 1, allowed.end))
+spec fn exit_cut(coordinate: Int, step: Int, allowed: Halves) -> Int {
+  max(allowed.start, min(2 * coordinate + step, allowed.end))
 }
 
 // The cuts so far are in order, and none is past the next point that enters or leaves.
@@ -27,6 +27,7 @@ spec fn is_cut_up_to(
   cuts: [i128],
   coordinates: [Int],
   length: Int,
+  step: Int,
   allowed: Halves,
   entered: Int,
   left: Int,
@@ -38,7 +39,7 @@ spec fn is_cut_up_to(
     and latest <= allowed.end
     and (not (0 <= entered < coordinates.size)
       or latest <= entry_cut(coordinates[entered], length, allowed))
-    and (not (0 <= left < coordinates.size) or latest <= exit_cut(coordinates[left], allowed))
+    and (not (0 <= left < coordinates.size) or latest <= exit_cut(coordinates[left], step, allowed))
 }
 
 // The points that have entered or left have the cuts at which they did.
@@ -47,6 +48,7 @@ spec fn has_spans(
   spans: [Span],
   coordinates: [Int],
   length: Int,
+  step: Int,
   allowed: Halves,
   entered: Int,
   left: Int,
@@ -56,6 +58,6 @@ spec fn has_spans(
         or (span.start < cuts.size
           and cuts[span.start] == entry_cut(coordinates[i], length, allowed)))
       and (i >= left
-        or (span.end < cuts.size and cuts[span.end] == exit_cut(coordinates[i], allowed)))
+        or (span.end < cuts.size and cuts[span.end] == exit_cut(coordinates[i], step, allowed)))
   }
 }

@@ -3,8 +3,8 @@
 part of sweep
 
 // The weight that's covered from the corner (x, y), in halves.
-spec fn total_at(points: [Point], width: Int, height: Int, x: Int, y: Int) -> Int {
-  points.sum(point => if reaches(x, point.x, width) and reaches(y, point.y, height) {
+spec fn total_at(points: [Point], width: Int, height: Int, step: Int, x: Int, y: Int) -> Int {
+  points.sum(point => if reaches(x, point.x, width, step) and reaches(y, point.y, height, step) {
     point.weight
   } else {
     0
@@ -16,19 +16,20 @@ spec fn is_best_in(
   points: [Point],
   width: Int,
   height: Int,
+  step: Int,
   across: Halves,
   up: Halves,
   x: Int,
   y: Int,
 ) -> Bool {
-  best = total_at(points, width, height, x, y)
+  best = total_at(points, width, height, step, x, y)
   across.has(x)
     and up.has(y)
-    and (x % 2 == 0 or x == across.start or total_at(points, width, height, x - 1, y) < best)
-    and (y % 2 == 0 or y == up.start or total_at(points, width, height, x, y - 1) < best)
+    and (x % 2 == 0 or x == across.start or total_at(points, width, height, step, x - 1, y) < best)
+    and (y % 2 == 0 or y == up.start or total_at(points, width, height, step, x, y - 1) < best)
     and every other_x in across.start..across.end {
       every other_y in up.start..up.end {
-        total_at(points, width, height, other_x, other_y) <= best
+        total_at(points, width, height, step, other_x, other_y) <= best
       }
     }
 }
@@ -42,7 +43,7 @@ spec fn is_allowed_along(
   extent: Extent?,
 ) -> Bool {
   (every point in points {
-    reaches(position, along(point), length) or not point.is_required
+    reaches(position, along(point), length, 1) or not point.is_required
   }) and if extent is some(ends) { 2 * ends.low <= position <= 2 * (ends.high - length) }
 }
 
@@ -81,8 +82,8 @@ spec fn unsorted_bands(points: [Point], spans: [Span], count: Int) -> [Band] {
   }
 }
 
-spec fn Band.share(self, width: Int, x: Int, row: Int) -> Int {
-  if reaches(x, @x, width) and @rows.has(row) { @weight } else { 0 }
+spec fn Band.share(self, width: Int, step: Int, x: Int, row: Int) -> Int {
+  if reaches(x, @x, width, step) and @rows.has(row) { @weight } else { 0 }
 }
 
 proof fn cell_has_its_points(
@@ -93,19 +94,20 @@ proof fn cell_has_its_points(
   rows: Axis,
   width: Int,
   height: Int,
+  step: Int,
   x: Int,
   y: Int,
 ) {
   require is_permutation(weighted, points.filter(point => point.weight != 0))
-  require rows.tracks(weighted.map(point => point.y), height), rows.allowed().has(y)
-  require columns.tracks(bands.map(band => band.x), width), columns.allowed().has(x)
+  require rows.tracks(weighted.map(point => point.y), height, step), rows.allowed().has(y)
+  require columns.tracks(bands.map(band => band.x), width, step), columns.allowed().has(x)
   require is_permutation(bands, unsorted_bands(weighted, rows.spans, weighted.size))
-  claim total_at(points, width, height, x, y)
+  claim total_at(points, width, height, step, x, y)
     == cell_total(bands, columns.spans, columns.stretch_of(x), rows.stretch_of(y), bands.size)
 
   row = rows.stretch_of(y)
-  bands_have_their_points(weighted, rows.spans, width, height, x, y, row, weighted.size)
-  cell_has_its_bands(bands, columns.spans, width, x, columns.stretch_of(x), row, bands.size)
+  bands_have_their_points(weighted, rows.spans, width, height, step, x, y, row, weighted.size)
+  cell_has_its_bands(bands, columns.spans, width, step, x, columns.stretch_of(x), row, bands.size)
 }
 
 proof fn bands_have_their_points(
@@ -113,18 +115,19 @@ proof fn bands_have_their_points(
   spans: [Span],
   width: Int,
   height: Int,
+  step: Int,
   x: Int,
   y: Int,
   row: Int,
   count: Int,
 ) {
   require 0 <= count <= points.size, spans.size == points.size
-  require every i, span in spans { span.has(row) == reaches(y, points[i].y, height) }
-  claim unsorted_bands(points, spans, count).sum(band => band.share(width, x, row))
-    == total_at(points[..count], width, height, x, y)
+  require every i, span in spans { span.has(row) == reaches(y, points[i].y, height, step) }
+  claim unsorted_bands(points, spans, count).sum(band => band.share(width, step, x, row))
+    == total_at(points[..count], width, height, step, x, y)
 
   if count > 0 {
-    bands_have_their_points(points, spans, width, height, x, y, row, count - 1)
+    bands_have_their_points(points, spans, width, height, step, x, y, row, count - 1)
   }
 }
 
@@ -132,18 +135,19 @@ proof fn cell_has_its_bands(
   bands: [Band],
   spans: [Span],
   width: Int,
+  step: Int,
   x: Int,
   column: Int,
   row: Int,
   count: Int,
 ) {
   require 0 <= count <= bands.size, spans.size == bands.size
-  require every i, span in spans { span.has(column) == reaches(x, bands[i].x, width) }
+  require every i, span in spans { span.has(column) == reaches(x, bands[i].x, width, step) }
   claim cell_total(bands, spans, column, row, count)
-    == bands[..count].sum(band => band.share(width, x, row))
+    == bands[..count].sum(band => band.share(width, step, x, row))
 
   if count > 0 {
-    cell_has_its_bands(bands, spans, width, x, column, row, count - 1)
+    cell_has_its_bands(bands, spans, width, step, x, column, row, count - 1)
   }
 }
 
@@ -157,7 +161,7 @@ spec fn in_halves(numerator: Int, denominator: Int) -> Int {
 
 proof fn halves_reach_the_same(numerator: Int, denominator: Int, coordinate: Int, length: Int) {
   require denominator > 0
-  claim reaches(in_halves(numerator, denominator), coordinate, length)
+  claim reaches(in_halves(numerator, denominator), coordinate, length, 1)
     == (0 <= coordinate * denominator - numerator <= length * denominator)
 }
 
@@ -172,21 +176,24 @@ proof fn halves_cover_the_same(
   points: [Point],
   width: Int,
   height: Int,
+  step: Int,
   corner: Position,
   x: Int,
   y: Int,
 ) {
   require x == in_halves(corner.x_numerator.value(), corner.denominator.value())
   require y == in_halves(corner.y_numerator.value(), corner.denominator.value())
+  require step == 1 or (step == 2 and x % 2 == 0 and y % 2 == 0)
   claim every point in points {
     is_in_rectangle(point, corner, width, height)
-      == (reaches(x, point.x, width) and reaches(y, point.y, height))
+      == (reaches(x, point.x, width, step) and reaches(y, point.y, height, step))
   } by {
     halves_reach_the_same(corner.x_numerator.value(), corner.denominator.value(), point.x, width)
     halves_reach_the_same(corner.y_numerator.value(), corner.denominator.value(), point.y, height)
   }
 
-  claim weight_in_rectangle(points, corner, width, height) == total_at(points, width, height, x, y)
+  claim weight_in_rectangle(points, corner, width, height)
+    == total_at(points, width, height, step, x, y)
 }
 
 proof fn best_of_halves_is_best(
@@ -194,6 +201,7 @@ proof fn best_of_halves_is_best(
   width: Int,
   height: Int,
   limits: Limits,
+  step: Int,
   across: Halves,
   up: Halves,
   x: Int,
@@ -202,7 +210,7 @@ proof fn best_of_halves_is_best(
 ) {
   require is_enough(across, points, point => point.x, width, limits.across()),
     is_enough(up, points, point => point.y, height, limits.up())
-  require is_best_in(points, width, height, across, up, x, y), corner.is_at(x, y, 2)
+  require is_best_in(points, width, height, step, across, up, x, y), corner.is_at(x, y, 2)
   claim is_allowed_corner(points, corner, width, height)
   claim limits.allow_corner(corner, width, height)
   claim every other: Position {
@@ -216,43 +224,49 @@ proof fn best_of_halves_is_best(
   // The corner snaps back to the halves that it was made from, along both axes.
   halves_are_kept(corner.y_numerator.value(), corner.denominator.value(), y)
   halves_are_kept(corner.x_numerator.value(), corner.denominator.value(), x)
-  halves_cover_the_same(points, width, height, corner, x, y)
+  halves_cover_the_same(points, width, height, step, corner, x, y)
   prove every other: Position {
     if is_allowed_corner(points, other, width, height)
         and limits.allow_corner(other, width, height) {
-      weight_in_rectangle(points, other, width, height) <= total_at(points, width, height, x, y)
+      weight_in_rectangle(points, other, width, height)
+        <= total_at(points, width, height, step, x, y)
     }
   } by {
     other_x = in_halves(other.x_numerator.value(), other.denominator.value())
     other_y = in_halves(other.y_numerator.value(), other.denominator.value())
-    halves_cover_the_same(points, width, height, other, other_x, other_y)
+    halves_cover_the_same(points, width, height, step, other, other_x, other_y)
     if not (across.has(other_x) and up.has(other_y)) {
       prove not points.any(point => point.is_required)
-      prove total_at(points, width, height, other_x, other_y) == 0
-      prove total_at(points, width, height, across.start, up.start) == 0
+      prove total_at(points, width, height, step, other_x, other_y) == 0
+      prove total_at(points, width, height, step, across.start, up.start) == 0
     }
   }
 }
 
-// Points only enter at whole positions, so without penalties a step back from a half loses nothing.
+// Points only enter at whole positions, so a step back from a half loses nothing, unless a penalty
+// has just left there.
 proof fn first_best_is_whole(
   points: [Point],
   width: Int,
   height: Int,
+  step: Int,
   across: Halves,
   up: Halves,
   x: Int,
   y: Int,
   corner: Position,
 ) {
-  require points.all(point => point.weight >= 0), across.start % 2 == 0, up.start % 2 == 0
-  require is_best_in(points, width, height, across, up, x, y), corner.is_at(x, y, 2)
+  require step == 2 or (step == 1 and points.all(point => point.weight >= 0))
+  require across.start % 2 == 0, up.start % 2 == 0
+  require is_best_in(points, width, height, step, across, up, x, y), corner.is_at(x, y, 2)
   claim corner.is_whole()
 
   prove x % 2 == 0
-    or total_at(points, width, height, x - 1, y) >= total_at(points, width, height, x, y)
+    or total_at(points, width, height, step, x - 1, y)
+      >= total_at(points, width, height, step, x, y)
   prove y % 2 == 0
-    or total_at(points, width, height, x, y - 1) >= total_at(points, width, height, x, y)
+    or total_at(points, width, height, step, x, y - 1)
+      >= total_at(points, width, height, step, x, y)
 
   halves_are_kept(corner.y_numerator.value(), corner.denominator.value(), y)
 }

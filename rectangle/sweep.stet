@@ -5,7 +5,7 @@
 
 part proofs/corner, proofs/sweep
 
-import ../limits { Extent, Limits }
+import ../limits { Bounds, Extent, Limits }
 import ../position { Position }
 import ../window { Length, Point, is_allowed_corner, is_in_rectangle, weight_in_rectangle }
 import ./axis { Axis, Halves, Span, Step, covering, reaches }

@@ -34,21 +34,8 @@ spec fn is_best_in(
     }
 }
 
-// Whether a position along one axis keeps the required points, and stays in the bounds.
-spec fn is_allowed_along(
-  position: Int,
-  points: [Point],
-  along: pure fn(Point) -> Int,
-  length: Int,
-  extent: Extent?,
-) -> Bool {
-  (every point in points {
-    reaches(position, along(point), length, 1) or not point.is_required
-  }) and if extent is some(ends) { 2 * ends.low <= position <= 2 * (ends.high - length) }
-}
-
-// These are just the allowed positions. If all are allowed, then any other covers nothing, as the
-// first of these does.
+// The positions all keep the required points, and stay in the bounds. Any other position doesn't,
+// or if there are neither, covers nothing, as the first of these does.
 spec fn is_enough(
   positions: Halves,
   points: [Point],
@@ -63,9 +50,19 @@ spec fn is_enough(
     }
   }
 
-  every position: Int {
-    positions.has(position) == is_allowed_along(position, points, along, length, extent)
-  }
+  (every point in points {
+    if point.is_required {
+      2 * (along(point) - length) <= positions.start and positions.end <= 2 * along(point) + 1
+    }
+  })
+    and (if extent is some(ends) {
+      2 * ends.low <= positions.start and positions.end <= 2 * (ends.high - length) + 1
+    })
+    and ((extent is some(ends) and positions.start == 2 * ends.low) or any point in points {
+      point.is_required and positions.start == 2 * (along(point) - length)
+    })
+    and ((extent is some(ends) and positions.end == 2 * (ends.high - length) + 1)
+      or any point in points { point.is_required and positions.end == 2 * along(point) + 1 })
 }
 
 spec fn unsorted_bands(points: [Point], spans: [Span], count: Int) -> [Band] {
@@ -196,6 +193,40 @@ proof fn halves_cover_the_same(
     == total_at(points, width, height, step, x, y)
 }
 
+spec fn is_within(position: Int, length: Int, extent: Extent?) -> Bool {
+  ends = extent else return true
+  2 * ends.low <= position <= 2 * (ends.high - length)
+}
+
+proof fn halves_compare_the_same(numerator: Int, denominator: Int, low: Int, high: Int) {
+  require denominator > 0
+  claim (2 * low <= in_halves(numerator, denominator) <= 2 * high)
+    == (low * denominator <= numerator <= high * denominator)
+  claim (in_halves(numerator, denominator) % 2 == 0) == (numerator % denominator == 0)
+}
+
+// Any corner obeys the same limits as one on halves.
+proof fn halves_obey_the_same(
+  limits: Limits,
+  width: Int,
+  height: Int,
+  corner: Position,
+  x: Int,
+  y: Int,
+) {
+  require x == in_halves(corner.x_numerator.value(), corner.denominator.value())
+  require y == in_halves(corner.y_numerator.value(), corner.denominator.value())
+  claim limits.allow_corner(corner, width, height)
+    == (is_within(x, width, limits.across())
+      and is_within(y, height, limits.up())
+      and (not limits.on_whole_numbers or (x % 2 == 0 and y % 2 == 0)))
+
+  scale = corner.denominator.value()
+  bounds = limits.bounds else Bounds { min_x: 0, min_y: 0, max_x: 0, max_y: 0 }
+  halves_compare_the_same(corner.x_numerator.value(), scale, bounds.min_x, bounds.max_x - width)
+  halves_compare_the_same(corner.y_numerator.value(), scale, bounds.min_y, bounds.max_y - height)
+}
+
 proof fn best_of_halves_is_best(
   points: [Point],
   width: Int,
@@ -211,6 +242,7 @@ proof fn best_of_halves_is_best(
   require is_enough(across, points, point => point.x, width, limits.across()),
     is_enough(up, points, point => point.y, height, limits.up())
   require is_best_in(points, width, height, step, across, up, x, y), corner.is_at(x, y, 2)
+  require if limits.on_whole_numbers { step == 2 and x % 2 == 0 and y % 2 == 0 } else { step == 1 }
   claim is_allowed_corner(points, corner, width, height)
   claim limits.allow_corner(corner, width, height)
   claim every other: Position {
@@ -225,6 +257,7 @@ proof fn best_of_halves_is_best(
   halves_are_kept(corner.y_numerator.value(), corner.denominator.value(), y)
   halves_are_kept(corner.x_numerator.value(), corner.denominator.value(), x)
   halves_cover_the_same(points, width, height, step, corner, x, y)
+  halves_obey_the_same(limits, width, height, corner, x, y)
   prove every other: Position {
     if is_allowed_corner(points, other, width, height)
         and limits.allow_corner(other, width, height) {
@@ -234,9 +267,10 @@ proof fn best_of_halves_is_best(
   } by {
     other_x = in_halves(other.x_numerator.value(), other.denominator.value())
     other_y = in_halves(other.y_numerator.value(), other.denominator.value())
+    halves_obey_the_same(limits, width, height, other, other_x, other_y)
     halves_cover_the_same(points, width, height, step, other, other_x, other_y)
     if not (across.has(other_x) and up.has(other_y)) {
-      prove not points.any(point => point.is_required)
+      prove limits.bounds is none and not points.any(point => point.is_required)
       prove total_at(points, width, height, step, other_x, other_y) == 0
       prove total_at(points, width, height, step, across.start, up.start) == 0
     }
@@ -259,7 +293,7 @@ proof fn first_best_is_whole(
   require step == 2 or (step == 1 and points.all(point => point.weight >= 0))
   require across.start % 2 == 0, up.start % 2 == 0
   require is_best_in(points, width, height, step, across, up, x, y), corner.is_at(x, y, 2)
-  claim corner.is_whole()
+  claim x % 2 == 0 and y % 2 == 0 and corner.is_whole()
 
   prove x % 2 == 0
     or total_at(points, width, height, step, x - 1, y)

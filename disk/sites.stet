@@ -39,6 +39,18 @@ pub fn Sites.new(points: [Point], diameter: Length) -> Sites {
 // Whether a placement is better off with the site than without it.
 pub fn Site.is_wanted(self) -> Bool { @is_required or @weight > 0 }
 
+// What some sites add up to.
+pub data Cover { total: i128 = 0, required_count: Int = 0 }
+
+pub fn Cover.of(site: Site) -> Cover {
+  Cover { total: site.weight, required_count: Int(site.is_required) }
+}
+
+pub fn Cover.add(edit self, other: Cover, sign: Int = 1) {
+  @total += sign * other.total
+  @required_count += sign * other.required_count
+}
+
 // Returns the other sites that are at most a diameter from the pivot.
 pub fn Sites.neighbors(self, pivot: Site) -> List<Site> {
   var found = List<Site>()

@@ -5,7 +5,7 @@
 // kept just inside the disk and a penalty just outside.
 
 import ./crossing { Crossing, compare, crossings, starts_covered }
-import ./sites { Site, Sites }
+import ./sites { Cover, Site, Sites }
 
 // `between` is any moment strictly after one crossing and before the next. `at` is one at which
 // several neighbors are on the border, which makes the disk's center rational.
@@ -13,17 +13,7 @@ pub type Phase = between(Crossing, Crossing) | at(Crossing)
 
 pub data Spot { pivot: Site, phase: Phase, total: i128 }
 
-type Cover { total: i128, required_count: Int }
 type Event { crossing: Crossing, change: Cover }
-
-fn Cover.of(site: Site) -> Cover {
-  Cover { total: site.weight, required_count: Int(site.is_required) }
-}
-
-fn Cover.add(edit self, other: Cover, sign: Int = 1) {
-  @total += sign * other.total
-  @required_count += sign * other.required_count
-}
 
 // Returns the best spot in the pivot's turn, or none if the turn never covers every required site.
 pub fn best_spot(pivot: Site, sites: Sites) -> Spot? {

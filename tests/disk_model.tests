@@ -3,17 +3,20 @@
 // Around each point is a circle of the centers that have it on the border. Those circles cut up the
 // plane, and the model tries a center in every piece: just beside each place where two circles
 // meet, and exactly at each place where two touch or three meet.
+//
+// Bounds add four walls that the center can't pass. So it also tries their corners, and each place
+// where a circle meets a wall, and just beside that along the wall.
 
 import big { Integer }
-import catchment { Point }
+import catchment { Bounds, Limits, Point }
 
 // The center (x / scale, y / scale).
 type Center { x: Integer, y: Integer, scale: Integer }
 
 // Returns the greatest total of any allowed placement, or none if there is no such placement. It
 // steps 2^-bits to get beside a meeting, which has to be less than any piece's size.
-pub fn best_total(points: [Point], diameter: Int, bits: Size) -> i128? {
-  var centers = List<Center>()
+pub fn best_total(points: [Point], diameter: Int, bits: Size, limits: Limits = Limits {}) -> i128? {
+  var centers = on_walls(points, diameter, bits, limits)
   for i, a in points {
     centers.push(Center { x: wide(a.x), y: wide(a.y), scale: wide(1) })
     for j, b in points[..i] {
@@ -23,16 +26,29 @@ pub fn best_total(points: [Point], diameter: Int, bits: Size) -> i128? {
   }
 
   far_away = Center { x: wide(1).shl(70), y: wide(0), scale: wide(1) }
-  (centers + [far_away]).filter_map(center => total_at(points, center, diameter)).max()
+  (centers + [far_away])
+    .filter(center => obeys(limits, center, diameter))
+    .filter_map(center => total_at(points, center, diameter))
+    .max()
 }
 
 // Returns a total above this one that some allowed placement has, or none if there is none.
 //
 // This tries the same pieces, but copes with thousands of points. It takes the meetings one at a
 // time, and only works exactly at those where a generous estimate beats the total.
-pub fn better_total(points: [Point], diameter: Int, bits: Size, total: i128) -> i128? {
+pub fn better_total(
+  points: [Point],
+  diameter: Int,
+  bits: Size,
+  total: i128,
+  limits: Limits = Limits {},
+) -> i128? {
   required_count = points.count(point => point.is_required)
-  if required_count == 0 and total < 0 { return 0 }
+  if limits.bounds is none and required_count == 0 and total < 0 { return 0 }
+
+  for center in on_walls(points, diameter, bits, limits) {
+    if total_at(points, center, diameter) is some(found) and found > total { return found }
+  }
 
   for a in points {
     // No center on a's circle, or just beside it, covers a point that's farther than this.
@@ -49,6 +65,7 @@ pub fn better_total(points: [Point], diameter: Int, bits: Size, total: i128) -> 
     }
 
     for center in centers {
+      if not obeys(limits, center, diameter) { continue }
       if total_at(near, center, diameter) is some(found) and found > total { return found }
     }
   }
@@ -116,6 +133,50 @@ fn around_meetings(a: Point, b: Point, diameter: Int, bits: Size) -> List<Center
   }
 
   centers
+}
+
+fn on_walls(points: [Point], diameter: Int, bits: Size, limits: Limits) -> List<Center> {
+  Bounds { min_x, min_y, max_x, max_y } = limits.bounds else return []
+  scale = wide(2).shl(bits)
+  radius = wide(diameter).shl(bits)
+  xs = [scale.mul_int(min_x).add(radius), scale.mul_int(max_x).sub(radius)]
+  ys = [scale.mul_int(min_y).add(radius), scale.mul_int(max_y).sub(radius)]
+
+  var centers = xs.flat_map(x => ys.map(y => Center { x, y, scale }))
+  for point in points {
+    (point_x, point_y) = (scale.mul_int(point.x), scale.mul_int(point.y))
+    for x in xs {
+      for y in around_ends(point_y, x.sub(point_x), radius) { centers.push(Center { x, y, scale }) }
+    }
+
+    for y in ys {
+      for x in around_ends(point_x, y.sub(point_y), radius) { centers.push(Center { x, y, scale }) }
+    }
+  }
+
+  centers.filter(center => obeys(limits, center, diameter))
+}
+
+// Returns the places at and beside each end of a chord that's `off` from its circle's center.
+fn around_ends(middle: Integer, off: Integer, radius: Integer) -> List<Integer> {
+  squared = radius.mul(radius).sub(off.mul(off))
+  if squared.sign() < 0 { return [] }
+
+  half = squared.magnitude.sqrt().to_integer()
+  [middle.sub(half), middle.add(half)].flat_map(end => [-1, 0, 1].map(step => end.add_int(step)))
+}
+
+fn obeys(limits: Limits, center: Center, diameter: Int) -> Bool {
+  bounds = limits.bounds else return true
+  scale = center.scale.abs()
+  [(center.x, bounds.min_x, bounds.max_x), (center.y, bounds.min_y, bounds.max_y)].all(
+    ((at, low, high)) => {
+      place = at.mul_int(center.scale.sign())
+      [place.sub(scale.mul_int(low)), scale.mul_int(high).sub(place)].all(gap => {
+        gap.mul_int(2).compare(scale.mul_int(diameter)) >= 0
+      })
+    }
+  )
 }
 
 fn equally_far(a: Point, b: Point, c: Point) -> List<Center> {

@@ -4,6 +4,7 @@ import big { Integer }
 import ../position { Position, quotient }
 import ../window { Disk, Length, Point }
 import ./crossing { Crossing }
+import ./room { Room }
 import ./turn { Spot }
 
 // With 64-bit coordinates, two different crossings are more than 2^-600 of a turn apart, and the
@@ -11,20 +12,21 @@ import ./turn { Spot }
 // argument and not a proof. The hardest input that we know takes about 310, and is in center.tests.
 const max_halvings = 2_000
 
-// Returns a center at which the disk covers every required point, and has the spot's total.
-pub fn center_for(spot: Spot, points: [Point], diameter: Length) -> Position {
+// Returns a center in the room at which the disk covers every required point, and has the spot's
+// total.
+pub fn center_for(spot: Spot, points: [Point], diameter: Length, room: Room? = none) -> Position {
   match spot.phase {
     :at(crossing) => {
       (x, y, scale) = crossing.diameter_vector(diameter, 0)
       center = from_pivot(spot, x, y, scale.mul_int(2))
-      if achieves(Disk { center, diameter }, points, spot.total) { return center }
+      if achieves(Disk { center, diameter }, points, room, spot.total) { return center }
     }
 
     // The sweep's own center has the pivot on its border, and is seldom rational. So this tries
     // centers ever closer to it, on ever finer grids, which also favors simple and roomy ones.
     :between(start, end) => for halvings in 0..max_halvings {
       center = beside_the_turn(spot, start, end, diameter, halvings) else continue
-      if achieves(Disk { center, diameter }, points, spot.total) { return center }
+      if achieves(Disk { center, diameter }, points, room, spot.total) { return center }
     }
   }
 
@@ -72,7 +74,8 @@ fn from_pivot(spot: Spot, x: Integer, y: Integer, scale: Integer) -> Position {
   Position(scale.mul_int(spot.pivot.x).add(x), scale.mul_int(spot.pivot.y).add(y), scale)
 }
 
-fn achieves(disk: Disk, points: [Point], total: i128) -> Bool {
+fn achieves(disk: Disk, points: [Point], room: Room?, total: i128) -> Bool {
+  if room is some(inside) and not inside.has(disk.center) { return false }
   points.all(point => not point.is_required or disk.covers(point))
     and disk.tally(points).total == total
 }

@@ -1,20 +1,24 @@
 // Merges the points at each spot into one site, and finds the sites that one disk can cover
 // together.
 
+import ../limits { Bounds }
 import ../window { Length, Point }
+import ./room { Room }
 
 // `column` is which of the upright strips, each as wide as the disk, holds the site.
 pub data Site { column: Int, x: Int, y: Int, weight: i128, is_required: Bool }
 
-// The sites are in order of column and then of y, so those near a spot lie in three runs.
+// The sites are in order of column and then of y, so those near a spot lie in three runs. `room` is
+// none if there are no bounds.
 pub type Sites {
   pub readonly all: List<Site>,
   pub readonly diameter: Length,
   pub readonly required_count: Size,
+  pub readonly room: Room?,
 }
 
 // Leaves out the sites that weigh nothing and aren't required, since they can't affect the choice.
-pub fn Sites.new(points: [Point], diameter: Length) -> Sites {
+pub fn Sites.new(points: [Point], diameter: Length, bounds: Bounds? = none) -> Sites {
   strip_width = max(diameter, 1)
   var sorted = copy points
   sorted.sort_by_int(point => point.x)
@@ -33,7 +37,7 @@ pub fn Sites.new(points: [Point], diameter: Length) -> Sites {
 
   all.retain(site => site.weight != 0 or site.is_required)
   required_count = all.count(site => site.is_required)
-  Sites { all, diameter, required_count }
+  Sites { all, diameter, required_count, room: bounds.map(inside => Room(inside, diameter)) }
 }
 
 // Whether a placement is better off with the site than without it.

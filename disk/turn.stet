@@ -2,8 +2,10 @@
 //
 // Any placement that covers something can slide until a site is about to enter or leave, with no
 // change to what it covers. So some turn finds the best total, as long as a pivot that's wanted is
-// kept just inside the disk and a penalty just outside.
+// kept just inside the disk and a penalty just outside. With bounds, that leaves out some centers
+// on the edges of the room, which edge.stet tries.
 
+import ../window { Length }
 import ./crossing { Crossing, compare, crossings, starts_covered }
 import ./sites { Cover, Site, Sites }
 
@@ -15,7 +17,8 @@ pub data Spot { pivot: Site, phase: Phase, total: i128 }
 
 type Event { crossing: Crossing, change: Cover }
 
-// Returns the best spot in the pivot's turn, or none if the turn never covers every required site.
+// Returns the best spot in the pivot's turn, or none if the turn never covers every required site
+// from inside the room.
 pub fn best_spot(pivot: Site, sites: Sites) -> Spot? {
   require sites.diameter > 0
 
@@ -73,6 +76,50 @@ fn events_of_turn(pivot: Site, sites: Sites) -> (List<Event>, Cover) {
     events.push(Event { crossing: leaves, change })
   }
 
+  if sites.room is some(room) {
+    (x, y) = (2 * i128(pivot.x), 2 * i128(pivot.y))
+    for (outward, gap) in [
+      ((1, 0), room.across.high - x),
+      ((-1, 0), x - room.across.low),
+      ((0, 1), room.up.high - y),
+      ((0, -1), y - room.up.low),
+    ] {
+      add_wall(edit events, edit at_start, outward, gap, diameter)
+    }
+  }
+
   events.sort_with((a, b) => compare(a.crossing, b.crossing, diameter) < 0)
   (events, at_start)
+}
+
+// Adds the moments at which the center crosses a side of the room, which is `gap` halves outward of
+// the pivot. While the center is past it, that counts as a required site that's missed.
+//
+// The center is on the side just when the pivot's mirror image in it is on the disk's border. So
+// that image acts as a neighbor, which is either forbidden or required.
+fn add_wall(
+  edit events: List<Event>,
+  edit at_start: Cover,
+  outward: (Int, Int),
+  gap: i128,
+  diameter: Length,
+) {
+  if gap <= 0 { at_start.required_count -= 1 }
+  if gap.abs() > diameter { return }
+
+  // A pivot on the side is its own image, and then the center is inside for half of the turn.
+  (x, y) = outward
+  (enters, leaves) = if gap == 0 {
+    (
+      crossings(-y * diameter, x * diameter, diameter).0,
+      crossings(y * diameter, -x * diameter, diameter).1,
+    )
+  } else {
+    crossings(x * Int(gap), y * Int(gap), diameter)
+  }
+
+  change = Cover { required_count: if gap <= 0 { 1 } else { -1 } }
+  if starts_covered(enters, leaves) { at_start.add(change) }
+  events.push(Event { crossing: enters, change })
+  events.push(Event { crossing: leaves, change })
 }

@@ -22,6 +22,8 @@ pub fn Room.new(bounds: Bounds, diameter: Length) -> Room {
   }
 }
 
+pub fn Room.is_all_edge(self) -> Bool { @across.low == @across.high or @up.low == @up.high }
+
 pub fn Room.has(self, center: Position) -> Bool {
   @across.has(center.x_numerator, center.denominator)
     and @up.has(center.y_numerator, center.denominator)

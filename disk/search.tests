@@ -1,6 +1,8 @@
 import random
-import ../tests/samples { scattered, stray }
+import ../limits { Bounds }
+import ../tests/samples { at, bounds_for, scattered, stray }
 import ../window { Disk }
+import ./room { Room }
 
 // The survey settles most small cases by itself, so this also makes the turns that it would skip.
 fn expect_same_as_every_turn(points: [Point], diameter: Length) {
@@ -44,7 +46,8 @@ test "the survey only knows a center that covers something, and has at least its
   var rng = random.new(seed)
   points = scattered(edit rng, 12, 12).map(point => Point { ..point, weight: point.weight - 3 })
   diameter = 1 + rng.below(6)
-  known = survey(Sites(points, diameter)).known else return
+  to_beat: i128? = if points.any(point => point.is_required) { none } else { each(0, -100) }
+  known = survey(Sites(points, diameter), to_beat).known else return
   there = Disk { center: known.center, diameter }.tally(points)
   expect not there.covered.is_empty() and there.total >= known.total
 }
@@ -55,7 +58,7 @@ fn crowd(edit rng: random.Rng) -> List<Point> {
 
 // The most turns that the search may have to make after its survey.
 fn turns_left(points: [Point], diameter: Length) -> Size {
-  Survey { known, leads } = survey(Sites(points, diameter))
+  Survey { known, leads } = survey(Sites(points, diameter), 0)
   leads.count(lead => lead.bound > (known?.total else 0))
 }
 
@@ -84,4 +87,42 @@ test "points that are out of a crowd's reach leave few more turns to make" (seed
   }
 
   expect turns_left(points + others, 1_000) < turns_left(points, 1_000) + 50
+}
+
+// This is left out if the required points can't be covered from inside the bounds.
+fn expect_same_in_bounds(points: [Point], diameter: Length, bounds: Bounds) {
+  if not bounds.can_hold(diameter, diameter) or fit.refusal(points, diameter) is not none { return }
+
+  sites = Sites(points, diameter, bounds)
+  room = Room(bounds, diameter)
+  var totals = sites.all.filter_map(pivot => best_spot(pivot, sites)?.total)
+  if best_on_edges(sites, room) is some(best) { totals.push(best.total) }
+  if totals.is_empty() { return }
+
+  Known { center, total } = best_center(points, diameter, Limits { bounds })
+  expect total == totals.max() and room.has(center)
+  expect Disk { center, diameter }.tally(points).total == total
+}
+
+test "the survey loses nothing in bounds, even where penalties can't be dodged" (seed: u64) {
+  var rng = random.new(seed)
+  side = 2 << rng.below(8)
+  (count, diameter, cost) = (rng.below(60), 1 + rng.below(side), each(0, 5))
+  points =
+    scattered(edit rng, count, side).map(point => Point { ..point, weight: point.weight - cost })
+  expect_same_in_bounds(points, diameter, bounds_for(edit rng, diameter, diameter, side))
+}
+
+test "nor when its floats are too coarse to tell the walls apart" (seed: u64) {
+  var rng = random.new(seed)
+  diameter = 1 << (6 + rng.below(56))
+  points = scattered(edit rng, 10, 8).map(point => Point { ..point, x: point.x + diameter / 2 })
+  expect_same_in_bounds(points, diameter, bounds_for(edit rng, diameter, diameter, 8))
+}
+
+test "it finds a hole among penalties that's far from the bounds" {
+  field = List.filled_by(225, i => at(i % 15, i / 15, -1))
+  points = field.filter(point => (point.x - 7).abs() > 1 or (point.y - 6).abs() > 1)
+  bounds = Bounds { min_x: 0, min_y: 0, max_x: 14, max_y: 14 }
+  expect best_center(points, 3, Limits { bounds }).total == 0
 }

@@ -17,7 +17,8 @@ pub type Sites {
   pub readonly room: Room?,
 }
 
-// Leaves out the sites that weigh nothing and aren't required, since they can't affect the choice.
+// Leaves out the sites that weigh nothing or are outside the bounds, unless they're required, since
+// they can't affect the choice.
 pub fn Sites.new(points: [Point], diameter: Length, bounds: Bounds? = none) -> Sites {
   strip_width = max(diameter, 1)
   var sorted = copy points
@@ -36,6 +37,10 @@ pub fn Sites.new(points: [Point], diameter: Length, bounds: Bounds? = none) -> S
   }
 
   all.retain(site => site.weight != 0 or site.is_required)
+  if bounds is some(inside) {
+    all.retain(site => inside.has(site.x, site.y) or site.is_required)
+  }
+
   required_count = all.count(site => site.is_required)
   Sites { all, diameter, required_count, room: bounds.map(inside => Room(inside, diameter)) }
 }

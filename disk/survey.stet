@@ -11,15 +11,17 @@
 
 import big { Integer }
 import ../position { Position }
+import ./room { Range }
 import ./sites { Site, Sites }
 
-// The disk covers every required site at this center, and has at least this total.
+// This center is in the room, and there the disk covers every required site and has at least this
+// total.
 pub data Known { center: Position, total: i128 }
 
 // The turn about the site with this index needn't be made once a total of `bound` is known.
 pub data Lead { site: Size, bound: i128 }
 
-// `known` is none unless it beats covering nothing, where that's allowed. The leads are in falling
+// `known` is none unless it beats the total that the survey was given. The leads are in falling
 // order of bound.
 pub data Survey { known: Known?, leads: List<Lead> }
 
@@ -40,6 +42,9 @@ type Square { x: F64, y: F64, half: F64, sure: Sum, bound: i128 }
 
 type Middle { x: F64, y: F64, total: i128 }
 
+// The room along one axis, as offsets from the middle of the group.
+type Walls { low: F64 = -F64.infinity(), high: F64 = F64.infinity() }
+
 // `to_beat` is the best total so far in any group, and `best` is where it was found, if that was in
 // this one. `bounds` has an entry for each member, which is none unless it's a lead.
 type Search {
@@ -49,9 +54,12 @@ type Search {
   to_beat: i128?,
   best: Middle?,
   bounds: List<i128?>,
+  across: Walls = Walls {},
+  up: Walls = Walls {},
 }
 
-pub fn survey(sites: Sites) -> Survey {
+// `to_beat` is a total that can already be had.
+pub fn survey(sites: Sites, to_beat: i128?) -> Survey {
   require sites.diameter > 0
 
   // The richest go first, since a good total rules out more of the rest.
@@ -59,14 +67,16 @@ pub fn survey(sites: Sites) -> Survey {
   groups.sort_by(group => -group.sum(i => max(sites.all[i].weight, 0)))
 
   var found = Survey { known: none, leads: [] }
-  for group in groups { found.add_group(group, sites) }
+  for group in groups {
+    found.add_group(group, sites, found.known?.total else to_beat)
+  }
+
   found.leads.sort_by(lead => -lead.bound)
   found
 }
 
-// A center is only kept if it covers a required site or has a total above 0. So it covers a site of
-// this group, and can't reach those of any other.
-fn Survey.add_group(edit self, group: [Size], sites: Sites) {
+// A center is only kept if it covers a site of this group, and so can't reach those of any other.
+fn Survey.add_group(edit self, group: [Size], sites: Sites, to_beat: i128?) {
   (origin_x, reach_x) = middle_and_reach(group.map(i => sites.all[i].x))
   (origin_y, reach_y) = middle_and_reach(group.map(i => sites.all[i].y))
   var marks = List.filled_by(group.size, member => {
@@ -80,9 +90,14 @@ fn Survey.add_group(edit self, group: [Size], sites: Sites) {
     radius: F64(sites.diameter) / 2.0,
     margin: half * relative_margin,
     required_count: sites.required_count,
-    to_beat: if sites.required_count == 0 { @known?.total else 0 } else { @known?.total },
+    to_beat,
     best: none,
     bounds: List.filled(marks.size, none),
+  }
+
+  if sites.room is some(room) {
+    search.across = Walls.of(room.across, origin_x)
+    search.up = Walls.of(room.up, origin_y)
   }
 
   if search.square(0.0, 0.0, half, Sum {}, marks) is some(whole) {
@@ -96,6 +111,17 @@ fn Survey.add_group(edit self, group: [Size], sites: Sites) {
   if search.best is some(best) {
     @known = Known { center: best.position(origin_x, origin_y), total: best.total }
   }
+}
+
+fn Walls.of(halves: Range, origin: i128) -> Walls {
+  Walls { low: F64(halves.low - 2 * origin) / 2.0, high: F64(halves.high - 2 * origin) / 2.0 }
+}
+
+fn Walls.has(self, offset: F64, leeway: F64) -> Bool { @low - leeway <= offset <= @high + leeway }
+
+// Whether a center is within the leeway of the room, or if that's negative, that far inside it.
+fn Search.is_in_room(self, x: F64, y: F64, leeway: F64) -> Bool {
+  @across.has(x, leeway) and @up.has(y, leeway)
 }
 
 // Returns a whole number in the middle of some others, and how far the farthest is from it.
@@ -165,9 +191,10 @@ fn Search.is_worth_splitting(self, square: Square, doubtful_count: Size) -> Bool
   square.half * nearby * 4.0 > @radius
 }
 
-// Returns a square inside one with these sure and doubtful sites, or none if it misses a required
-// site.
+// Returns a square inside one with these sure and doubtful sites, or none if it misses the room or
+// a required site.
 fn Search.square(self, x: F64, y: F64, half: F64, outer: Sum, marks: [Mark]) -> Square? {
+  if not @is_in_room(x, y, half + @margin) { return none }
   var sure = copy outer, hoped_for = Sum {}
 
   // This has no branches, since a site's reach is too hard to predict.
@@ -183,6 +210,7 @@ fn Search.square(self, x: F64, y: F64, half: F64, outer: Sum, marks: [Mark]) -> 
 
 // Keeps the square's middle if it's surely allowed, and surely better than the best so far.
 fn Search.try_middle(edit self, square: Square, doubtful: [Mark]) {
+  if not @is_in_room(square.x, square.y, -@margin) { return }
   var at_worst = copy square.sure
   for mark in doubtful {
     (is_covered, is_in_doubt) = @reach(mark, square.x, square.y, 0.0)
@@ -190,7 +218,9 @@ fn Search.try_middle(edit self, square: Square, doubtful: [Mark]) {
     if is_in_doubt { at_worst.total += min(mark.weight, 0) }
   }
 
-  if at_worst.required_count == @required_count and not @is_beaten(at_worst.total) {
+  if at_worst.count > 0
+      and at_worst.required_count == @required_count
+      and not @is_beaten(at_worst.total) {
     @best = Middle { x: square.x, y: square.y, total: at_worst.total }
     @to_beat = at_worst.total
   }

@@ -40,3 +40,12 @@ pub spec fn Limits.allow_corner(self, corner: Position, width: Int, height: Int)
   bounds.min_x * scale <= x <= (bounds.max_x - width) * scale
     and bounds.min_y * scale <= y <= (bounds.max_y - height) * scale
 }
+
+pub spec fn Limits.allow_center(self, center: Position, diameter: Int) -> Bool {
+  if @on_whole_numbers and not center.is_whole() { return false }
+  bounds = @bounds else return true
+  (x, y) = (center.x_numerator.value(), center.y_numerator.value())
+  scale = center.denominator.value()
+  (2 * bounds.min_x + diameter) * scale <= 2 * x <= (2 * bounds.max_x - diameter) * scale
+    and (2 * bounds.min_y + diameter) * scale <= 2 * y <= (2 * bounds.max_y - diameter) * scale
+}

@@ -72,6 +72,19 @@ pub spec fn Refusal.is_true_of_disk(self, points: [Point], diameter: Int) -> Boo
   }
 }
 
+// The named points are required, and no center that obeys the limits covers them all.
+pub spec fn are_beyond_limits(
+  points: [Point],
+  named: [Size],
+  diameter: Int,
+  limits: Limits,
+) -> Bool {
+  (every i in named { is_required(points, i) }) and every center: Position {
+    not limits.allow_center(center, diameter)
+      or any i in named { not is_in_disk(points[i], center, diameter) }
+  }
+}
+
 pub spec fn is_required(points: [Point], index: Int) -> Bool {
   0 <= index < points.size and points[index].is_required
 }

@@ -9,6 +9,11 @@ pub data Bounds { min_x: Int, min_y: Int, max_x: Int, max_y: Int }
 // rectangle's corner or a disk's center has a whole x and y.
 pub data Limits { bounds: Bounds? = none, on_whole_numbers: Bool = false }
 
+// The work of placing a disk on whole numbers grows with its diameter.
+internal const max_whole_diameter = 1_000_000
+
+internal type WholeDiameter = Int where 0 <= it <= max_whole_diameter
+
 // The bounds along one axis.
 internal data Extent { low: Int, high: Int }
 

@@ -12,6 +12,9 @@ pub data Range { low: i128, high: i128 }
 // It may be as little as a line or a single spot.
 pub data Room { across: Range, up: Range }
 
+// Centers on whole numbers, which are counted as they are and not in halves.
+pub data Block { across: Range, up: Range }
+
 pub fn Room.new(bounds: Bounds, diameter: Length) -> Room {
   Room {
     across: Range {
@@ -33,4 +36,24 @@ fn Range.has(self, numerator: Integer, denominator: Integer) -> Bool {
   halves = numerator.mul_int(2)
   halves.compare(denominator.mul(Integer.from_i128(@low))) >= 0
     and halves.compare(denominator.mul(Integer.from_i128(@high))) <= 0
+}
+
+pub fn Room.whole_centers(self) -> Block { Block { across: @across.wholes(), up: @up.wholes() } }
+
+fn Range.wholes(self) -> Range {
+  Range { low: (@low + 1).floor_div(2), high: @high.floor_div(2) }
+}
+
+pub fn Block.is_empty(self) -> Bool { @across.is_empty() or @up.is_empty() }
+
+pub fn Range.is_empty(self) -> Bool { @low > @high }
+
+pub fn Range.span(self) -> i128 { @high - @low }
+
+pub fn Range.middle(self) -> i128 { @low + @span() / 2 }
+
+// Splits a range in two, unless it has just one number.
+pub fn Range.halves(self) -> (Range, Range)? {
+  if @span() <= 0 { return none }
+  (Range { low: @low, high: @middle() }, Range { low: @middle() + 1, high: @high })
 }

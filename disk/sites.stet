@@ -60,6 +60,11 @@ pub fn Cover.add(edit self, other: Cover, sign: Int = 1) {
   @required_count += sign * other.required_count
 }
 
+pub fn Cover.add_if(edit self, is_counted: Bool, site: Site) {
+  @total += site.weight & -i128(Int(is_counted))
+  @required_count += Int(is_counted & site.is_required)
+}
+
 // Returns the other sites that are at most a diameter from the pivot.
 pub fn Sites.neighbors(self, pivot: Site) -> List<Site> {
   var found = List<Site>()

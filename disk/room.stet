@@ -57,3 +57,8 @@ pub fn Range.halves(self) -> (Range, Range)? {
   if @span() <= 0 { return none }
   (Range { low: @low, high: @middle() }, Range { low: @middle() + 1, high: @high })
 }
+
+// Returns the part of the range that's within reach of a number.
+pub fn Range.near(self, number: Int, reach: Int) -> Range {
+  Range { low: max(@low, i128(number) - reach), high: min(@high, i128(number) + reach) }
+}

@@ -3,6 +3,8 @@
 pub module
 
 import ./disk/fit as disk_fit
+import ./disk/limited_fit
+import ./disk/room
 import ./disk/search as disk_search
 import ./limits as limit_types
 import ./position
@@ -86,9 +88,10 @@ pub fn place_rectangle(
   Rectangle { corner, width, height }.tally(points)
 }
 
-// Returns a placement of a disk that covers every required point, and that no other such placement
-// beats. Note that its size is given as a diameter, and not as a radius.
-pub fn place_disk(points: [Point], diameter: Length) -> Placement<Disk> fails Refusal {
+// Returns a placement of a disk that obeys the limits and covers every required point, and that no
+// other such placement beats. Note that its size is given as a diameter, and not as a radius.
+pub fn place_disk(points: [Point], diameter: Length, limits: Limits = Limits {}) -> Placement<Disk>
+    fails Refusal {
   claim if succeeds {
     result.window.diameter == diameter and adds_up(points, result.covered, result.total)
   }
@@ -103,12 +106,19 @@ pub fn place_disk(points: [Point], diameter: Length) -> Placement<Disk> fails Re
     every i, point in points { result.covered.has(i) or not point.is_required }
   }
 
-  claim if fails reason { reason.is_true_of_disk(points, diameter) }
+  claim if succeeds { limits.allow_center(result.window.center, diameter) }
+  claim if fails reason { reason.is_true_of_disk(points, diameter, limits) }
 
-  // Nobody is turned away who could have been served.
-  claim if fails {
+  // Of several true reasons, the first is given.
+  spec is_too_large = limited_fit.is_too_large(diameter, limits)
+  claim if is_too_large { fails :disk_too_large }
+  claim if not is_too_large and not limited_fit.has_room(diameter, limits) { fails :no_room }
+  claim if fails :beyond_limits(_) { disk_fit.fits(points, diameter) }
+
+  // Apart from the limit on size, nobody is turned away who could have been served.
+  claim if fails and not is_too_large {
     every center: Position {
-      any point in points {
+      not limits.allow_center(center, diameter) or any point in points {
         point.is_required and not is_in_disk(point, center, diameter)
       }
     }
@@ -116,17 +126,20 @@ pub fn place_disk(points: [Point], diameter: Length) -> Placement<Disk> fails Re
 
   // Required points that can't fit are always refused. The test for that is proved to end without a
   // panic, and nothing else runs unless they fit.
-  claim fails == not disk_fit.fits(points, diameter)
+  claim if not disk_fit.fits(points, diameter) { fails }
+  claim if limits == Limits {} { fails == not disk_fit.fits(points, diameter) }
   claim terminates
 
-  if disk_fit.refusal(points, diameter) is some(reason) { fail reason }
+  if limited_fit.refusal(points, diameter, limits) is some(reason) { fail reason }
 
   // The search isn't proved, so what it says of its center is checked exactly.
-  best = disk_search.best_center(points, diameter)
+  best = disk_search.best_center(points, diameter, limits)
   disk = Disk { center: best.center, diameter }
   if points.any(point => point.is_required and not disk.covers(point)) {
     panic("the search only keeps centers that cover the required points")
   }
+
+  if not room.obeys(disk, limits) { panic("the search only keeps centers that obey the limits") }
 
   placement = disk.tally(points)
   if placement.total != best.total { panic("the search's center has the total that it won with") }

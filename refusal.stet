@@ -1,10 +1,11 @@
-import ./limits { Limits }
+import ./limits { Limits, max_whole_diameter }
 import ./position { Position }
 import ./window { Point, is_in_disk, is_in_rectangle }
 
 // Why there is no placement. The indexes are those of required points that can't be covered
 // together: by any window of the given size, or for `beyond_limits`, by one that obeys the limits.
 pub type Refusal =
+  | disk_too_large
   | no_room
   | too_wide(left: Size, right: Size)
   | too_tall(low: Size, high: Size)
@@ -15,6 +16,8 @@ pub type Refusal =
 pub Refusal is Shown {
   fn text(self) -> Text {
     match self {
+      :disk_too_large =>
+        "a disk on whole numbers can be at most {max_whole_diameter.with_commas()} across"
       :no_room => "the bounds have no room for the window"
       :too_wide(a, b) => "required points {a} and {b} span more than the rectangle's width"
       :too_tall(a, b) => "required points {a} and {b} span more than the rectangle's height"
@@ -54,14 +57,18 @@ pub spec fn Refusal.is_true_of_rectangle(
         not (limits.allow_corner(corner, width, height)
           and is_in_rectangle(points[named[0]], corner, width, height))
       }
-    :too_far_apart(_, _) | :too_spread_out(_, _, _) => false
+    :disk_too_large | :too_far_apart(_, _) | :too_spread_out(_, _, _) => false
   }
 }
 
-// The refusal names required points that the disk doesn't cover together at any center.
-pub spec fn Refusal.is_true_of_disk(self, points: [Point], diameter: Int) -> Bool {
+// The disk is over the one limit on size, or no center obeys the limits, or the refusal names
+// required points that the disk doesn't cover together.
+pub spec fn Refusal.is_true_of_disk(self, points: [Point], diameter: Int, limits: Limits) -> Bool {
   match self {
-    :no_room | :too_wide(_, _) | :too_tall(_, _) | :beyond_limits(_) => false
+    :disk_too_large => limits.on_whole_numbers and diameter > 1_000_000
+    :no_room => every center: Position { not limits.allow_center(center, diameter) }
+    :beyond_limits(named) => are_beyond_limits(points, named, diameter, limits)
+    :too_wide(_, _) | :too_tall(_, _) => false
     :too_far_apart(a, b) => is_required(points, a)
       and is_required(points, b)
       and no_disk_covers(points[a], points[b], points[b], diameter)

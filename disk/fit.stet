@@ -6,6 +6,7 @@
 part proofs/fit
 
 import big { Integer }
+import ../limits { Limits }
 import ../position { Position }
 import ../refusal { Refusal, is_required, no_disk_covers }
 import ../window {
@@ -23,7 +24,7 @@ pub spec fn fits(points: [Point], diameter: Int) -> Bool {
 
 // Returns the reason why the required points don't fit, or none if they do.
 pub fn refusal(points: [Point], diameter: Length) -> Refusal? {
-  claim if result is some(reason) { reason.is_true_of_disk(points, diameter) }
+  claim if result is some(reason) { reason.is_true_of_disk(points, diameter, Limits {}) }
   claim if result is none { fits(points, diameter) }
   claim never panics except ["deep recursion"]
   claim terminates
@@ -76,7 +77,7 @@ fn farthest_outside(points: [Point], disk: Disk) -> Size? {
 // Returns the outlier and one or two points of the support, if some such group doesn't fit.
 fn conflict(points: [Point], support: [Size], outlier: Size, diameter: Length) -> Refusal? {
   proved require is_required(points, outlier), every i in support { is_required(points, i) }
-  claim if result is some(reason) { reason.is_true_of_disk(points, diameter) }
+  claim if result is some(reason) { reason.is_true_of_disk(points, diameter, Limits {}) }
   claim if result is none { groups_fit(points, support, outlier, diameter) }
 
   for a in support {

@@ -2,9 +2,9 @@
 // one.
 
 import big { Integer }
-import ../limits { Bounds }
+import ../limits { Bounds, Limits }
 import ../position { Position }
-import ../window { Length }
+import ../window { Disk, Length }
 
 // The numbers low..=high.
 pub data Range { low: i128, high: i128 }
@@ -23,6 +23,15 @@ pub fn Room.new(bounds: Bounds, diameter: Length) -> Room {
     },
     up: Range { low: 2 * i128(bounds.min_y) + diameter, high: 2 * i128(bounds.max_y) - diameter },
   }
+}
+
+// Whether a disk obeys the limits, if its center is in its lowest terms.
+pub fn obeys(disk: Disk, limits: Limits) -> Bool {
+  claim if result { limits.allow_center(disk.center, disk.diameter) }
+
+  if limits.on_whole_numbers and disk.center.denominator.to_int() != 1 { return false }
+  bounds = limits.bounds else return true
+  Room(bounds, disk.diameter).has(disk.center)
 }
 
 pub fn Room.is_all_edge(self) -> Bool { @across.low == @across.high or @up.low == @up.high }

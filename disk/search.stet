@@ -9,6 +9,7 @@ import ./fit
 import ./sites { Sites }
 import ./survey { Known, Lead, Survey, survey }
 import ./turn { Spot, best_spot }
+import ./whole_search { best_whole_center }
 
 // Returns the best center, and the total that the search expects there. Some center has to obey the
 // limits and cover the required points.
@@ -16,6 +17,9 @@ pub fn best_center(points: [Point], diameter: Length, limits: Limits = Limits {}
   proved require fit.fits(points, diameter)
 
   sites = Sites(points, diameter, limits.bounds)
+  if limits.on_whole_numbers {
+    return best_whole_center(sites) else panic("some center is allowed")
+  }
 
   // These are the centers that no turn would find.
   var best: Known? = none

@@ -53,6 +53,10 @@ fn Range.wholes(self) -> Range {
   Range { low: (@low + 1).floor_div(2), high: @high.floor_div(2) }
 }
 
+pub fn Block.at(x: i128, y: i128) -> Block {
+  Block { across: Range { low: x, high: x }, up: Range { low: y, high: y } }
+}
+
 pub fn Block.is_empty(self) -> Bool { @across.is_empty() or @up.is_empty() }
 
 pub fn Range.is_empty(self) -> Bool { @low > @high }

@@ -1,7 +1,7 @@
 // Finds the best center on whole numbers, by branch and bound over blocks of centers.
 //
 // As in the survey, each site is surely covered, surely missed or in doubt in a block. But here all
-// numbers are whole, and a block of one center leaves nothing in doubt, so no turns are needed. At
+// numbers are whole, and a small block has each of its centers tried, so no turns are needed. At
 // worst, that takes time in proportion to the diameter for each site.
 
 import ../limits { WholeDiameter }
@@ -14,14 +14,27 @@ import ./survey { Known }
 // allowed one can cover.
 type Branch { block: Block, sure: Cover, bound: i128 }
 
-type Search { diameter: WholeDiameter, required_count: Int, best: Branch? = none }
+// A center that's k columns from a site covers it from up to `reaches[k]` rows away. Every center
+// in the `best` block has its bound as the total.
+type Search {
+  diameter: WholeDiameter,
+  reaches: List<Int>,
+  required_count: Int,
+  small_side: Size,
+  best: Branch? = none,
+}
+
+// A block of up to this many centers each way is quicker to tally than to split.
+const small_side = 64
 
 // Returns none if no whole center in the room covers the required sites.
-pub fn best_whole_center(sites: Sites) -> Known? {
+pub fn best_whole_center(sites: Sites, small: Size = small_side) -> Known? {
   block = if sites.room is some(room) { room.whole_centers() } else { around(sites) }
   if block.is_empty() { return none }
 
-  var search = Search { diameter: sites.diameter, required_count: sites.required_count }
+  diameter: WholeDiameter = sites.diameter
+  reaches = List.filled_by(diameter / 2 + 1, gap => (diameter * diameter / 4 - gap * gap).isqrt())
+  var search = Search { diameter, reaches, required_count: sites.required_count, small_side: small }
   var doubtful = copy sites.all
   search.explore(try search.branch(block, Cover {}, doubtful), edit doubtful)
 
@@ -49,7 +62,7 @@ fn Search.explore(edit self, branch: Branch, edit sites: [Site]) {
   require not branch.block.is_empty()
   decreases branch.block.across.span() + branch.block.up.span()
 
-  if @best is some(best) and best.bound >= branch.bound { return }
+  if @is_beaten(branch.bound) { return }
 
   var count = 0
   for i in 0..sites.size {
@@ -63,12 +76,49 @@ fn Search.explore(edit self, branch: Branch, edit sites: [Site]) {
     return
   }
 
-  (first, second) = halves(branch.block) else panic("one center leaves nothing in doubt")
   edit doubtful = sites[..count]
+  if max(branch.block.across.span(), branch.block.up.span()) < @small_side {
+    @try_each_center(branch, doubtful)
+    return
+  }
+
+  (first, second) = halves(branch.block) else panic("one center leaves nothing in doubt")
   var a = @branch(first, branch.sure, doubtful), b = @branch(second, branch.sure, doubtful)
   if a is some(one) and b is some(other) and other.bound > one.bound { swap(edit a, edit b) }
   if a is some(better) { @explore(better, edit doubtful) }
   if b is some(worse) { @explore(worse, edit doubtful) }
+}
+
+fn Search.is_beaten(self, bound: i128) -> Bool { @best is some(best) and best.bound >= bound }
+
+// A site is covered from a run of each column's centers, so it changes the total at just two rows.
+fn Search.try_each_center(edit self, branch: Branch, doubtful: [Site]) {
+  Block { across, up } = branch.block
+  (width, height) = (Int(across.span()) + 1, Int(up.span()) + 1)
+  radius = @diameter / 2
+  stride = height + 1
+  var changes = List.filled(width * stride, Cover {})
+  for site in doubtful {
+    (x, y, change) = (Int(site.x - across.low), Int(site.y - up.low), Cover.of(site))
+    for column in max(x - radius, 0)..min(x + radius + 1, width) {
+      reach = @reaches[(column - x).abs()]
+      (start, end) = (max(y - reach, 0), min(y + reach + 1, height))
+      if start >= end { continue }
+      changes[column * stride + start].add(change)
+      changes[column * stride + end].add(change, -1)
+    }
+  }
+
+  for column in 0..width {
+    var cover = copy branch.sure
+    for row in 0..height {
+      cover.add(changes[column * stride + row])
+      if cover.required_count == @required_count and not @is_beaten(cover.total) {
+        block = Block.at(across.low + column, up.low + row)
+        @best = Branch { block, sure: cover, bound: cover.total }
+      }
+    }
+  }
 }
 
 // Splits a block across its longer side, unless it has just one center.

@@ -5,10 +5,15 @@ import ../tests/whole_disk_model
 import ../window { Disk, Point }
 
 fn expect_best(points: [Point], diameter: Int, bounds: Bounds? = none) {
-  best = best_whole_center(Sites(points, diameter, bounds))
-  expect best?.total == whole_disk_model.best_total(points, diameter, bounds)
-  if best is some(Known { center, total }) {
-    expect Disk { center, diameter }.tally(points).total == total
+  wanted = whole_disk_model.best_total(points, diameter, bounds)
+
+  // The model only copes with small disks, whose blocks would otherwise seldom be split.
+  for small in [1, 3, small_side] {
+    best = best_whole_center(Sites(points, diameter, bounds), small)
+    expect best?.total == wanted
+    if best is some(Known { center, total }) {
+      expect Disk { center, diameter }.tally(points).total == total
+    }
   }
 }
 

@@ -1,10 +1,10 @@
 // Compares the disk with its model on hundreds and thousands of points, which is where the survey
 // goes deep and a turn has many events.
 
-import catchment { Length, Point, place_disk }
+import catchment { Length, Limits, Point, place_disk }
 import random
 import ./disk_model
-import ./samples { at, required, scattered }
+import ./samples { at, bounds_for, inside, required, scattered }
 
 fn expect_best(points: [Point], diameter: Length, model_bits: Size = 80) {
   total = place_disk(points, diameter).total
@@ -64,4 +64,30 @@ test "nothing beats it among thousands of points" {
   (count, diameter) = each((5_000, 50_000), (1_500, 200_000), (400, 700_000))
   var rng = random.new(u64(count))
   expect_best(crowd(edit rng, count, 1_000_000, diameter), diameter)
+}
+
+fn expect_best_in(limits: Limits, points: [Point], diameter: Length) {
+  total = place_disk(points, diameter, limits).total
+  expect disk_model.better_total(points, diameter, 80, total, limits) is none
+}
+
+test "nothing in the bounds beats it in a crowd, even one that's mostly penalties" (seed: u64) {
+  var rng = random.new(seed)
+  side = 32 << rng.below(20)
+  diameter = side / 8 + rng.below(side / 4)
+  cost = 3 * rng.below(2)
+  points = scattered(edit rng, 100, side).map(point => {
+    Point { x: point.x, y: point.y, weight: point.weight - cost }
+  })
+
+  bounds = bounds_for(edit rng, diameter + 1, diameter + 1, side / 2)
+  expect_best_in(Limits { bounds }, points, diameter)
+}
+
+test "nothing in the bounds beats it on a lattice, whose points are on their edges" (seed: u64) {
+  var rng = random.new(seed)
+  weights = [-1, -1, 1, -3, 2, 0]
+  kinds = 2 + rng.below(5)
+  points = List.filled_by(81, i => at(i % 9, i / 9, weights[rng.below(kinds)]))
+  expect_best_in(inside(0, rng.below(3), 8 - rng.below(3), 8), points, 1 + rng.below(6))
 }

@@ -1,9 +1,9 @@
 // A disk needs memory in proportion to its points, wherever they are.
 
-import catchment { Length, Point, place_disk }
+import catchment { Length, Limits, Point, place_disk }
 import random
 import tasks
-import ./samples { at, required, stray }
+import ./samples { at, inside, required, stray, whole }
 
 const crowd_size = 2_000
 const bytes_per_point = 500
@@ -13,9 +13,9 @@ fn crowd(edit rng: random.Rng, side: Int) -> List<Point> {
 }
 
 // The test fails if the call goes over its limit.
-fn total_in_little_memory(points: [Point], diameter: Length) -> i128 {
+fn total_in_little_memory(points: [Point], diameter: Length, asked: Limits = Limits {}) -> i128 {
   limits = tasks.Limits { memory: bytes_per_point * points.size }
-  tasks.isolated(limits, f: () => place_disk(points, diameter).total)
+  tasks.isolated(limits, f: () => place_disk(points, diameter, asked).total)
 }
 
 test "a stray point doesn't multiply the memory that a crowd needs" {
@@ -42,4 +42,11 @@ test "a crowd needs little memory, however small a part of the field it fills" (
   var rng = random.new(seed)
   diameter = 10_000 << rng.below(20)
   expect total_in_little_memory(laid_out(edit rng, each(Layout.all), diameter), diameter) > 0
+}
+
+test "limits don't multiply the memory that a crowd with a stray point needs" {
+  var rng = random.new(1)
+  points = crowd(edit rng, 10_000) + [at(Int.max_value(), 0)]
+  limits = each(whole, inside(0, 0, Int.max_value(), 10_000), inside(0, 0, 10_000, 1_001))
+  expect total_in_little_memory(points, 1_000, limits) > 0
 }

@@ -113,7 +113,6 @@ pub fn place_disk(points: [Point], diameter: Length, limits: Limits = Limits {})
   spec is_too_large = limited_fit.is_too_large(diameter, limits)
   claim if is_too_large { fails :disk_too_large }
   claim if not is_too_large and not limited_fit.has_room(diameter, limits) { fails :no_room }
-  claim if fails :beyond_limits(_) { disk_fit.fits(points, diameter) }
 
   // Apart from the limit on size, nobody is turned away who could have been served.
   claim if fails and not is_too_large {

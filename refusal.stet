@@ -1,6 +1,6 @@
 import ./limits { Limits, max_whole_diameter }
 import ./position { Position }
-import ./window { Point, is_in_disk, is_in_rectangle }
+import ./window { Point, is_allowed_center, is_in_disk, is_in_rectangle }
 
 // Why there is no placement. The indexes are those of required points that can't be covered
 // together: by any window of the given size, or for `beyond_limits`, by one that obeys the limits.
@@ -68,6 +68,7 @@ pub spec fn Refusal.is_true_of_disk(self, points: [Point], diameter: Int, limits
     :disk_too_large => limits.on_whole_numbers and diameter > 1_000_000
     :no_room => every center: Position { not limits.allow_center(center, diameter) }
     :beyond_limits(named) => are_beyond_limits(points, named, diameter, limits)
+      and any center: Position { is_allowed_center(points, center, diameter) }
     :too_wide(_, _) | :too_tall(_, _) => false
     :too_far_apart(a, b) => is_required(points, a)
       and is_required(points, b)

@@ -3,11 +3,14 @@
 // The centers that cover those points form a convex piece of the plane, and so does the room. If
 // the two don't meet, then by Helly's theorem one or two of the points are already to blame.
 
+part proofs/bounded_fit
+
 import big { Integer }
 import ../limits { Bounds, Limits }
+import ../position { Position }
 import ../refusal { are_beyond_limits, is_required }
-import ../window { Length, Point }
-import ./circle { distance_squared }
+import ../window { Length, Point, is_in_disk, scaled_gap_squared, square_is_limited, x_gap, y_gap }
+import ./circle { distance_squared, squared_gap }
 import ./edge { Edge, edges }
 import ./room { Range, Room }
 
@@ -21,7 +24,12 @@ pub fn blamed(points: [Point], diameter: Length, bounds: Bounds) -> List<Size>? 
   // serves for all of the required points.
   room = Room(bounds, diameter)
   var suspects = List<Size>()
-  for edge in edges(room, diameter) { suspects.append(tightest_on(edge, points)) }
+  for edge in edges(room, diameter) {
+    invariant every i in suspects { is_required(points, i) }
+
+    suspects.append(tightest_on(edge, points))
+  }
+
   suspects.sort()
   suspects.dedup()
 
@@ -56,12 +64,16 @@ fn tightest_on(edge: Edge, points: [Point]) -> List<Size> {
 }
 
 fn is_out_of_reach(point: Point, diameter: Length, bounds: Bounds) -> Bool {
+  claim if result { none_covers(point, point, diameter, bounds) }
+
   is_too_far_on_average(point, point, Integer.from_int(1), Integer.from_int(0), diameter, bounds)
 }
 
 // For points that fit together, and can each be reached alone. Then the center in the room that
 // comes closest to covering both is on a wall, and is equally far from them.
 fn are_out_of_reach(a: Point, b: Point, diameter: Length, bounds: Bounds) -> Bool {
+  claim if result { none_covers(a, b, diameter, bounds) }
+
   Room { across, up } = Room(bounds, diameter)
   (x, y) = (Integer.from_int(b.x).sub_int(a.x), Integer.from_int(b.y).sub_int(a.y))
   for (wall, from, toward, along) in [
@@ -89,6 +101,8 @@ fn is_too_far_on_average(
   diameter: Length,
   bounds: Bounds,
 ) -> Bool {
+  claim if result { none_covers(a, b, diameter, bounds) }
+
   if share_a.sign() < 0 or share_b.sign() < 0 { return false }
 
   room = Room(bounds, diameter)
@@ -97,11 +111,16 @@ fn is_too_far_on_average(
   y = gap_to(room.up, share_a.mul_int(a.y).add(share_b.mul_int(b.y)), whole)
   spread = share_a.mul(share_b).mul(distance_squared(a, b))
   across = whole.mul_int(diameter)
+  proof too_far_to_cover(a, b, share_a.value(), share_b.value(), diameter, bounds)
+  prove 4 * spread.value() + x.value() * x.value() + y.value() * y.value()
+    == least_mean(a, b, share_a.value(), share_b.value(), diameter, bounds)
   spread.mul_int(4).add(x.mul(x)).add(y.mul(y)).compare(across.mul(across)) > 0
 }
 
 // Returns how many halves sum / whole is outside the range, times `whole`.
 fn gap_to(range: Range, sum: Integer, whole: Integer) -> Integer {
+  claim result.value() == exact_gap(range.low, range.high, sum.value(), whole.value())
+
   below = whole.mul(Integer.from_i128(range.low)).sub(sum.mul_int(2))
   above = sum.mul_int(2).sub(whole.mul(Integer.from_i128(range.high)))
   if below.sign() > 0 { below } else if above.sign() > 0 { above } else { Integer.from_int(0) }

@@ -1,6 +1,7 @@
 // Decides whether a disk can obey the limits, and cover all of the required points.
 
-import ../limits { Limits, max_whole_diameter }
+import ../limits { Bounds, Limits, max_whole_diameter }
+import ../position { Position }
 import ../refusal { Refusal }
 import ../window { Length, Point }
 import ./bounded_fit
@@ -18,6 +19,24 @@ pub spec fn has_room(diameter: Int, limits: Limits) -> Bool {
   bounds.max_x - bounds.min_x >= needed and bounds.max_y - bounds.min_y >= needed
 }
 
+proof fn center_needs_room(center: Position, diameter: Length, limits: Limits) {
+  claim if limits.allow_center(center, diameter) { has_room(diameter, limits) }
+
+  if limits.bounds is some(Bounds { min_x, min_y, max_x, max_y }) {
+    scale = center.denominator.value()
+    has_span(2 * min_x + diameter, 2 * max_x - diameter, center.x_numerator.value(), scale)
+    has_span(2 * min_y + diameter, 2 * max_y - diameter, center.y_numerator.value(), scale)
+  }
+}
+
+// A range of halves that holds a whole number isn't just one odd half.
+proof fn has_span(low: Int, high: Int, numerator: Int, scale: Int) {
+  require scale > 0
+  claim if low * scale <= 2 * numerator <= high * scale {
+    low <= high and (numerator % scale != 0 or low <= 2 * (numerator / scale) <= high)
+  }
+}
+
 // Returns the first reason why there is no placement, or none if there is one.
 pub fn refusal(points: [Point], diameter: Length, limits: Limits) -> Refusal? {
   claim if result is some(reason) { reason.is_true_of_disk(points, diameter, limits) }
@@ -25,13 +44,20 @@ pub fn refusal(points: [Point], diameter: Length, limits: Limits) -> Refusal? {
   claim (result is some(:no_room))
     == (not is_too_large(diameter, limits) and not has_room(diameter, limits))
 
-  claim if result is none or result is some(:beyond_limits(_)) { fit.fits(points, diameter) }
+  claim if result is none { fit.fits(points, diameter) }
   claim if limits == Limits {} { (result is none) == fit.fits(points, diameter) }
 
   if limits.on_whole_numbers and diameter > max_whole_diameter { return :disk_too_large }
 
   needed = if limits.on_whole_numbers { diameter + diameter % 2 } else { diameter }
-  if limits.bounds is some(bounds) and not bounds.can_hold(needed, needed) { return :no_room }
+  if limits.bounds is some(bounds) and not bounds.can_hold(needed, needed) {
+    prove every center: Position { not limits.allow_center(center, diameter) } by {
+      center_needs_room(center, diameter, limits)
+    }
+
+    return :no_room
+  }
+
   if fit.refusal(points, diameter) is some(reason) { return reason }
 
   if limits.on_whole_numbers {

@@ -60,7 +60,8 @@ fn range_around(numbers: [Int], reach: Int) -> Range {
 // same list, so that a crowd isn't held once more for each split.
 fn Search.explore(edit self, branch: Branch, edit sites: [Site]) {
   require not branch.block.is_empty()
-  decreases branch.block.across.span() + branch.block.up.span()
+  claim terminates
+  decreases size_of(branch.block)
 
   if @is_beaten(branch.bound) { return }
 
@@ -85,6 +86,8 @@ fn Search.explore(edit self, branch: Branch, edit sites: [Site]) {
   (first, second) = halves(branch.block) else panic("one center leaves nothing in doubt")
   var a = @branch(first, branch.sure, doubtful), b = @branch(second, branch.sure, doubtful)
   if a is some(one) and b is some(other) and other.bound > one.bound { swap(edit a, edit b) }
+
+  // allow(deep-input): each call halves a side of under 2^66, so there are at most 132 levels.
   if a is some(better) { @explore(better, edit doubtful) }
   if b is some(worse) { @explore(worse, edit doubtful) }
 }
@@ -121,8 +124,19 @@ fn Search.try_each_center(edit self, branch: Branch, doubtful: [Site]) {
   }
 }
 
+spec fn is_smaller(inner: Block, outer: Block) -> Bool {
+  not inner.is_empty() and size_of(inner) < size_of(outer)
+}
+
+spec fn size_of(block: Block) -> Int {
+  block.across.high - block.across.low + block.up.high - block.up.low
+}
+
 // Splits a block across its longer side, unless it has just one center.
 fn halves(block: Block) -> (Block, Block)? {
+  require not block.is_empty()
+  claim if result is some((a, b)) { is_smaller(a, block) and is_smaller(b, block) }
+
   if block.across.span() >= block.up.span() {
     (left, right) = try block.across.halves()
     return (Block { ..block, across: left }, Block { ..block, across: right })
@@ -135,6 +149,8 @@ fn halves(block: Block) -> (Block, Block)? {
 // Returns a branch inside one with these sure and doubtful sites, or none if it misses a required
 // site.
 fn Search.branch(self, block: Block, outer: Cover, sites: [Site]) -> Branch? {
+  claim if result is some(inner) { inner.block == block }
+
   var sure = copy outer, hoped_for = Cover {}
 
   // This has no branches, since a site's reach is too hard to predict.

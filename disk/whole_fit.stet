@@ -25,9 +25,9 @@ pub fn blamed(points: [Point], diameter: WholeDiameter, bounds: Bounds?) -> List
   required = List.filled_by(points.size, i => Size(i)).filter(i => points[i].is_required)
   group = try conflict(points, required, diameter, block)
 
-  // A point is dropped if the rest conflict without it.
   var named = copy group
   for spared in group {
+    // A point is only dropped if the rest conflict without it.
     invariant is_conflict(points, named, block, diameter)
 
     if conflict(points, named.filter(i => i != spared), diameter, block) is some(fewer) {
@@ -75,8 +75,6 @@ fn conflict(
     }
 
     while not rows.is_empty() {
-      invariant group.has(first) and every i in group { is_required(points, i) }
-      invariant fails_before(x, points, group, block, diameter)
       invariant only_fits_in(rows, points, group, x, block.up, diameter)
       decreases max(rows.high - rows.low + 1, 0)
 

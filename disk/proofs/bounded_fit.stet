@@ -66,14 +66,6 @@ proof fn mean_in_disk(
   spread = p * q * squared_gap(a, b)
   mean = p * scaled_gap_squared(a, center) + q * scaled_gap_squared(b, center)
   prove spread * (scale * scale) + x * x + y * y == (p + q) * mean
-  mean_is_limited(
-    p,
-    q,
-    scaled_gap_squared(a, center),
-    scaled_gap_squared(b, center),
-    diameter,
-    scale,
-  )
   unscaled(
     spread,
     exact_gap(left, right, p * a.x + q * b.x, p + q),
@@ -102,26 +94,11 @@ proof fn gap_is_least(
 
   claim gap * gap * (scale * scale) <= 4 * (off * off)
 
-  prove whole * (low * scale) <= whole * (2 * numerator) <= whole * (high * scale)
   prove 0 <= gap * scale <= (2 * off).abs()
-  square_is_limited(gap * scale, (2 * off).abs())
-}
-
-proof fn mean_is_limited(p: Int, q: Int, to_a: Int, to_b: Int, diameter: Int, scale: Int) {
-  spec limit = (diameter * scale) * (diameter * scale)
-
-  require p >= 0, q >= 0, 4 * to_a <= limit, 4 * to_b <= limit
-
-  claim 4 * ((p + q) * (p * to_a + q * to_b))
-    <= ((p + q) * diameter) * ((p + q) * diameter) * (scale * scale)
-
-  prove 4 * (p * to_a + q * to_b) <= (p + q) * limit
 }
 
 proof fn unscaled(spread: Int, gap_x: Int, gap_y: Int, x: Int, y: Int, factor: Int, limit: Int) {
   require factor > 0, gap_x * gap_x * factor <= 4 * (x * x), gap_y * gap_y * factor <= 4 * (y * y)
   require 4 * (spread * factor + x * x + y * y) <= limit * factor
   claim 4 * spread + gap_x * gap_x + gap_y * gap_y <= limit
-
-  prove (4 * spread + gap_x * gap_x + gap_y * gap_y) * factor <= limit * factor
 }

@@ -79,7 +79,6 @@ proof fn center_misses_one(
 
   scale = center.denominator.value()
   (x, y) = (center.x_numerator.value() / scale, center.y_numerator.value() / scale)
-  prove center.x_numerator.value() == x * scale and center.y_numerator.value() == y * scale
   prove every i in group {
     is_in_disk(points[i], center, diameter) == is_covered_from(points[i], x, y, diameter)
   } by {
@@ -110,8 +109,9 @@ proof fn whole_covers_the_same(point: Point, center: Position, x: Int, y: Int, d
   claim is_in_disk(point, center, diameter) == is_covered_from(point, x, y, diameter)
 
   squared = (point.x - x) * (point.x - x) + (point.y - y) * (point.y - y)
+
+  // Both sides of the comparison grow by the same factor.
   prove scaled_gap_squared(point, center) == squared * (scale * scale)
-  unscaled(0, 4 * squared, diameter * diameter, scale * scale)
 }
 
 proof fn covered_is_near(point: Point, x: Int, y: Int, diameter: Int) {

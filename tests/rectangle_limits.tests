@@ -45,6 +45,13 @@ test "both limits hold at the end of an Int's range" {
   expect best.covered == [0, 1] and best.total == -1
 }
 
+test "README.md's crop reaches the picture's last column" {
+  subjects = [at(840, 200, 3), at(1_919, 700, 5), at(100, 500, 4)]
+  limits = Limits { ..inside(0, 0, 1_919, 1_079), on_whole_numbers: true }
+  crop = place_rectangle(subjects, width: 1_079, height: 1_079, limits: limits)
+  expect "{crop.window.corner} {crop.covered} {crop.total}" == "(840, 0) [0, 1] 8"
+}
+
 test "bounds that are inside out have no room, even for a rectangle of no size" {
   expect place_rectangle([], 0, 0, each(inside(1, 0, 0, 0), inside(0, 1, 0, 0))) fails :no_room
   expect place_rectangle([], 0, 0, inside(7, 8, 7, 8)).window.corner == Position.at(7, 8)

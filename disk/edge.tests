@@ -39,6 +39,11 @@ test "it finds a gap between two crossings that's far too small for floats" {
   expect slide(points, radius, -radius, 2 * radius)?.total == 1
 }
 
+// Here the gap is 1.7e-11, which a grid of 1 / (4D + 1)² would step over.
+test "it finds a gap that's far smaller than the diameter suggests" {
+  expect slide([at(544, 2_024, -1), at(0, 289, 1)], 3_971, -3_971, 10_000)?.total == 1
+}
+
 test "it agrees with the model" (seed: u64) {
   var rng = random.new(seed)
   (count, radius) = (rng.below(10), rng.below(7))

@@ -1,7 +1,9 @@
 # Notes
 
 ## Open questions about the spec
-None.
+- Centering goes all the way "whenever it can go there". We take that to mean whenever rules 3 and 4
+  allow it, even if the window covers other points at the aim. Under limits, a disk can then give up
+  a subject that isn't required, if the total comes out the same. Should it stop short instead?
 
 ## Rules that must always hold
 1. The total is exactly the sum of the listed points' weights.
@@ -13,6 +15,8 @@ None.
    required points. The reason is true, and if points are to blame, I'm told which.
 6. No answer depends on rounding or overflow, however large my numbers are.
 7. The window that I get obeys every limit that I set, exactly.
+8. Calls that don't ask for centering keep their form, their answers and their speed.
+9. Centering never leaves my window farther from the aim than it would have been without it.
 
 ## Other rules
 - Each of several points at one spot counts, and is listed.
@@ -22,3 +26,8 @@ None.
   most, for a rectangle or a disk 1,000 across.
 - If several sets of required points could be blamed, a refusal names one, and the same one each
   time. It has no needless point, but a smaller set may exist.
+- Centering never changes a total or a refusal. README.md defines the subjects and the aim, and has
+  to say where the window ends up.
+- A centered window stands at the aim whenever that covers the required points and has the best
+  total. Otherwise it moves toward the aim, keeps its subjects and takes in no new penalty.
+- Centering adds no more than a second or so for 100,000 points.

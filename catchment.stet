@@ -8,6 +8,7 @@ import ./disk/room
 import ./disk/search as disk_search
 import ./limits as limit_types
 import ./position
+import ./rectangle/centering as rectangle_centering
 import ./rectangle/fit as rectangle_fit
 import ./rectangle/sweep as rectangle_sweep
 import ./refusal
@@ -24,13 +25,15 @@ pub type Placement<Window> = window.Placement<Window>
 pub type Refusal = refusal.Refusal
 
 // Returns a placement of an upright rectangle that obeys the limits and covers every required
-// point, and that no other such placement beats. If no weight is negative, its corner is on whole
-// numbers.
+// point, and that no other such placement beats. If it's `centered`, it's moved toward the middle
+// of its subjects, as README.md describes. Otherwise its corner is on whole numbers if no weight is
+// negative.
 pub fn place_rectangle(
   points: [Point],
   width: Length,
   height: Length,
   limits: Limits = Limits {},
+  centered: Bool = false,
 ) -> Placement<Rectangle> fails Refusal {
   claim if succeeds {
     result.window.width == width
@@ -60,7 +63,10 @@ pub fn place_rectangle(
     }
   }
 
-  claim if succeeds and points.all(point => point.weight >= 0) { result.window.corner.is_whole() }
+  claim if succeeds and not centered and points.all(point => point.weight >= 0) {
+    result.window.corner.is_whole()
+  }
+
   claim if fails reason { reason.is_true_of_rectangle(points, width, height, limits) }
 
   // Of several true reasons, the first is given.
@@ -85,7 +91,8 @@ pub fn place_rectangle(
   if rectangle_fit.refusal(points, width, height, limits) is some(reason) { fail reason }
 
   corner = rectangle_sweep.best_corner(points, width, height, limits)
-  Rectangle { corner, width, height }.tally(points)
+  placement = Rectangle { corner, width, height }.tally(points)
+  if centered { rectangle_centering.centered(placement, points, limits) } else { placement }
 }
 
 // Returns a placement of a disk that obeys the limits and covers every required point, and that no

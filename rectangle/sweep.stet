@@ -100,7 +100,7 @@ fn bands_of(points: [Point], rows: Axis) -> List<Band> {
 
 // Returns the positions along an axis that keep the required points covered, and the rectangle in
 // its bounds. If there are neither, it returns enough positions to include one that covers nothing.
-fn allowed(
+pub fn allowed(
   points: [Point],
   along: pure fn(Point) -> Int,
   length: Length,

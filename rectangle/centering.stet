@@ -1,18 +1,16 @@
 // Moves a best rectangle toward the middle of its subjects. Positions are counted in halves.
 
-import ../centering { subjects_of }
+import ../centering { dodged_penalties, subjects_of }
 import ../limits { Extent, Limits }
 import ../position { Position }
 import ../window { Length, Placement, Point, Rectangle }
-import ./axis { Halves, Step }
+import ./approach { Slide, nearest_clear }
+import ./axis { Step }
 import ./fit
 import ./sweep { allowed }
 
-// How the rectangle can move along one axis. Its `play` keeps the subjects covered and stays in the
-// bounds.
-type Slide { play: Halves, aim: i128 }
-
-fn Slide.new(
+// The slide's play keeps the subjects covered, and the rectangle in its bounds.
+fn slide_for(
   subjects: [Point],
   along: pure fn(Point) -> Int,
   length: Length,
@@ -24,7 +22,12 @@ fn Slide.new(
   play = allowed(subjects, along, length, extent)
 
   // Rounding down breaks a tie in favor of the lesser position.
-  Slide { play, aim: (middle - middle.floor_mod(step)).clamp(play.start, play.end - 1) }
+  Slide {
+    length,
+    step,
+    play,
+    aim: (middle - middle.floor_mod(step)).clamp(play.start, play.end - 1),
+  }
 }
 
 // Returns a placement with the same total as the best one that's given.
@@ -38,8 +41,12 @@ pub fn centered(
 
   (width, height) = (best.window.width, best.window.height)
   step: Step = if limits.on_whole_numbers { 2 } else { 1 }
-  across = Slide(subjects, point => point.x, width, limits.across(), step)
-  up = Slide(subjects, point => point.y, height, limits.up(), step)
+  across = slide_for(subjects, point => point.x, width, limits.across(), step)
+  up = slide_for(subjects, point => point.y, height, limits.up(), step)
   at_aim = Rectangle { corner: Position.at(across.aim, up.aim, 2), width, height }.tally(points)
-  if at_aim.total == best.total { at_aim } else { best }
+  if at_aim.total == best.total { return at_aim }
+
+  (x, y) = nearest_clear(dodged_penalties(points, best.covered), across, up)
+    else panic("the best corner is clear")
+  Rectangle { corner: Position.at(x, y, 2), width, height }.tally(points)
 }

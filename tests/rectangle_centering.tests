@@ -1,5 +1,7 @@
 import catchment { Length, Limits, Point, Position, place_rectangle }
-import ./samples { at, inside, required, whole }
+import random
+import ./samples { at, bounds_for, inside, required, scattered, whole }
+import ./verdicts { expect_obeys }
 
 // Returns the corner, the covered points and the total.
 fn crop(points: [Point], width: Length, height: Length, limits: Limits = Limits {}) -> Text {
@@ -46,6 +48,125 @@ test "the aim is exact at the ends of an Int's range" {
   expect best.window.corner == Position.at(2 * i128(least) - most, 2 * i128(most) - 3, 2)
 }
 
-test "it never gives up weight to reach the aim" {
-  expect place_rectangle([at(0, 0, 5), at(2, 0, -1)], 10, 0, centered: true).covered == [0]
+test "it stops just short of a penalty, and still centers along the other axis" {
+  points = [at(0, 0, 5), at(2, 0, -1)]
+  expect crop(points, 10, 10) == "(-17/2, -5) [0] 5"
+  expect crop(points, 10, 10, whole) == "(-9, -5) [0] 5"
+}
+
+test "it goes around a penalty if that ends nearer" {
+  points = [at(0, 0, 5), at(1, -4, -1)]
+  expect place_rectangle(points, 10, 10).window.corner.to_ints() is some((-10, _))
+  expect crop(points, 10, 10) == "(-5, -7/2) [0] 5"
+}
+
+test "it may have to stay as far from the aim as any corner can be" {
+  most = Int.max_value()
+  points = [at(0, 0, 5), at(-1, 0, -1), at(0, -1, -1)]
+  expect crop(points, most, most, whole) == "(0, 0) [0] 5"
+  expect crop(points, most, most) == "(-1/2, -1/2) [0] 5"
+}
+
+// The model below tries every corner on halves, and so the numbers have to be small.
+type Corner = (Int, Int)
+
+fn in_halves(position: Position) -> Corner {
+  Position { x_numerator, y_numerator, denominator } = position
+  Position(x_numerator.mul_int(2), y_numerator.mul_int(2), denominator).to_ints()
+    else panic("it's on halves")
+}
+
+fn squared_gap(a: Corner, b: Corner) -> Int { (a.0 - b.0).pow(2) + (a.1 - b.1).pow(2) }
+
+fn covers(corner: Corner, width: Int, height: Int, point: Point) -> Bool {
+  0 <= 2 * point.x - corner.0 <= 2 * width and 0 <= 2 * point.y - corner.1 <= 2 * height
+}
+
+// They're in order of x, and then of y.
+fn obedient_corners(width: Int, height: Int, limits: Limits) -> List<Corner> {
+  var corners = List<Corner>()
+  for x in -32..=16 {
+    for y in -32..=16 {
+      if limits.on_whole_numbers and (x % 2 != 0 or y % 2 != 0) { continue }
+      if limits.bounds is some(bounds)
+          and not (2 * bounds.min_x <= x <= 2 * (bounds.max_x - width)
+            and 2 * bounds.min_y <= y <= 2 * (bounds.max_y - height)) {
+        continue
+      }
+
+      corners.push((x, y))
+    }
+  }
+
+  corners
+}
+
+fn ends_added(numbers: [Int]) -> Int {
+  sorted = numbers.sorted()
+  sorted[0] + sorted[sorted.size - 1]
+}
+
+fn expect_centered(points: [Point], width: Length, height: Length, limits: Limits) {
+  plain = place_rectangle(points, width, height, limits) catch reason {
+    expect crop(points, width, height, limits) fails (reason)
+    return
+  }
+
+  best = place_rectangle(points, width, height, limits, centered: true)
+  subjects =
+    plain.covered.map(i => points[i]).filter(point => point.is_required or point.weight > 0)
+  if subjects.is_empty() {
+    expect best == plain
+    return
+  }
+
+  corners = obedient_corners(width, height, limits)
+  middle = (
+    ends_added(subjects.map(point => point.x)) - width,
+    ends_added(subjects.map(point => point.y)) - height,
+  )
+  aim = corners.min_by(corner => squared_gap(corner, middle)) else panic("there is room")
+  (start, end) = (in_halves(plain.window.corner), in_halves(best.window.corner))
+  expect best.total == plain.total and corners.has(end)
+  expect squared_gap(end, aim) <= squared_gap(start, aim)
+  expect subjects.all(point => covers(end, width, height, point))
+
+  if points.filter(point => covers(aim, width, height, point)).sum(point => point.weight)
+      == plain.total {
+    expect end == aim
+    return
+  }
+
+  dodged = points.filter(point => point.weight < 0 and not covers(start, width, height, point))
+  clear = corners.filter(
+    corner => subjects.all(point => covers(corner, width, height, point))
+      and not dodged.any(point => covers(corner, width, height, point))
+  )
+  expect clear.min_by(corner => squared_gap(corner, aim)) == end
+}
+
+test "it agrees with the model on crowded points" (seed: u64) {
+  var rng = random.new(seed)
+  (count, side) = (rng.below(30), 1 + rng.below(14))
+  (width, height) = (rng.below(9), rng.below(9))
+  cost = 2 * rng.below(3)
+  points =
+    scattered(edit rng, count, side).map(point => Point { ..point, weight: point.weight - cost })
+  bounds = bounds_for(edit rng, width, height, 8)
+  for limits in [Limits {}, Limits { bounds }, whole, Limits { ..whole, bounds }] {
+    expect_centered(points, width, height, limits)
+  }
+}
+
+test "it keeps the total and the limits on any numbers" (
+  points: [Point; 5],
+  width: Length,
+  height: Length,
+  limits: Limits,
+) {
+  free = points.map(point => Point { ..point, is_required: false })
+  plain = place_rectangle(free, width, height, limits) catch _ { return }
+  best = place_rectangle(free, width, height, limits, centered: true)
+  expect best.total == plain.total
+  expect_obeys(limits, best.window.corner, 0, (2 * i128(width), 2 * i128(height)))
 }

@@ -2,6 +2,7 @@
 
 pub module
 
+import ./disk/centering as disk_centering
 import ./disk/fit as disk_fit
 import ./disk/limited_fit
 import ./disk/room
@@ -96,9 +97,14 @@ pub fn place_rectangle(
 }
 
 // Returns a placement of a disk that obeys the limits and covers every required point, and that no
-// other such placement beats. Note that its size is given as a diameter, and not as a radius.
-pub fn place_disk(points: [Point], diameter: Length, limits: Limits = Limits {}) -> Placement<Disk>
-    fails Refusal {
+// other such placement beats. Note that its size is given as a diameter, and not as a radius. If
+// it's `centered`, it's moved toward the middle of its subjects, as README.md describes.
+pub fn place_disk(
+  points: [Point],
+  diameter: Length,
+  limits: Limits = Limits {},
+  centered: Bool = false,
+) -> Placement<Disk> fails Refusal {
   claim if succeeds {
     result.window.diameter == diameter and adds_up(points, result.covered, result.total)
   }
@@ -149,5 +155,5 @@ pub fn place_disk(points: [Point], diameter: Length, limits: Limits = Limits {})
 
   placement = disk.tally(points)
   if placement.total != best.total { panic("the search's center has the total that it won with") }
-  placement
+  if centered { disk_centering.centered(placement, points, limits) } else { placement }
 }

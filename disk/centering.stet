@@ -1,10 +1,11 @@
 // Moves a best disk toward the middle of its subjects.
 
 import big { Integer }
-import ../centering { subjects_of }
+import ../centering { dodged_penalties, subjects_of }
 import ../limits { Limits }
 import ../position { Position, quotient }
 import ../window { Disk, Length, Placement, Point }
+import ./approach { nearer_center }
 import ./middle { middle_of }
 import ./room { Range, Room }
 
@@ -15,7 +16,22 @@ pub fn centered(take best: Placement<Disk>, points: [Point], limits: Limits) -> 
 
   diameter = best.window.diameter
   aim = nearest_obedient(middle_of(subjects), diameter, limits)
-  if_as_good(Disk { center: aim, diameter }, points, best.total) else best
+  if if_as_good(Disk { center: aim, diameter }, points, best.total) is some(at_aim) {
+    return at_aim
+  }
+
+  // The search measures from its grid, so what it finds may be no nearer than where the disk is.
+  penalties = dodged_penalties(points, best.covered)
+  center = nearer_center(best.window, aim, subjects, penalties, limits) else return best
+  if not is_no_farther(center, best.window.center, aim) { return best }
+
+  disk = Disk { center, diameter }
+  if not room.obeys(disk, limits) {
+    panic("the approach only keeps centers that obey the limits")
+  }
+
+  if_as_good(disk, points, best.total)
+    else panic("a disk that keeps its subjects and takes no penalty is as good")
 }
 
 // Returns the disk's placement if it covers the required points and has this total. Under limits,
@@ -28,9 +44,9 @@ fn if_as_good(disk: Disk, points: [Point], total: i128) -> Placement<Disk>? {
 
 // Returns the nearest center that obeys the limits. They hold along each axis separately.
 fn nearest_obedient(center: Position, diameter: Length, limits: Limits) -> Position {
-  room = limits.bounds.map(bounds => Room(bounds, diameter))
-  x = nearest_along(center.x_numerator, center.denominator, room?.across, limits.on_whole_numbers)
-  y = nearest_along(center.y_numerator, center.denominator, room?.up, limits.on_whole_numbers)
+  inside = limits.bounds.map(bounds => Room(bounds, diameter))
+  x = nearest_along(center.x_numerator, center.denominator, inside?.across, limits.on_whole_numbers)
+  y = nearest_along(center.y_numerator, center.denominator, inside?.up, limits.on_whole_numbers)
   Position(x, y, center.denominator.mul_int(2))
 }
 
@@ -58,4 +74,17 @@ fn nearest_along(
   } else {
     nearest
   }
+}
+
+fn is_no_farther(center: Position, other: Position, aim: Position) -> Bool {
+  to_center = scaled_distance(center, aim).mul(other.denominator.mul(other.denominator))
+  to_other = scaled_distance(other, aim).mul(center.denominator.mul(center.denominator))
+  to_center.compare(to_other) <= 0
+}
+
+// Returns the square of the distance, times the squares of both denominators.
+fn scaled_distance(a: Position, b: Position) -> Integer {
+  x = a.x_numerator.mul(b.denominator).sub(b.x_numerator.mul(a.denominator))
+  y = a.y_numerator.mul(b.denominator).sub(b.y_numerator.mul(a.denominator))
+  x.mul(x).add(y.mul(y))
 }

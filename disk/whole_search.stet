@@ -124,16 +124,16 @@ fn Search.try_each_center(edit self, branch: Branch, doubtful: [Site]) {
   }
 }
 
-spec fn is_smaller(inner: Block, outer: Block) -> Bool {
+pub spec fn is_smaller(inner: Block, outer: Block) -> Bool {
   not inner.is_empty() and size_of(inner) < size_of(outer)
 }
 
-spec fn size_of(block: Block) -> Int {
+pub spec fn size_of(block: Block) -> Int {
   block.across.high - block.across.low + block.up.high - block.up.low
 }
 
 // Splits a block across its longer side, unless it has just one center.
-fn halves(block: Block) -> (Block, Block)? {
+pub fn halves(block: Block) -> (Block, Block)? {
   require not block.is_empty()
   claim if result is some((a, b)) { is_smaller(a, block) and is_smaller(b, block) }
 

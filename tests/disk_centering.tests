@@ -1,5 +1,8 @@
-import catchment { Length, Limits, Point, Position, place_disk }
-import ./samples { at, inside, required, whole }
+import big { Integer }
+import catchment { Disk, Length, Limits, Point, Position, place_disk }
+import random
+import ./samples { at, bounds_for, cusp, inside, required, scattered, whole }
+import ./verdicts { expect_obeys }
 
 // Returns the center, the covered points and the total.
 fn light(points: [Point], diameter: Length, limits: Limits = Limits {}) -> Text {
@@ -52,4 +55,186 @@ test "an aim that misses a required point is no place to go, even if that point 
   // The middle is (3, 11), and so the aim is (5, 11).
   points = [required(0, 10, 0), at(6, 12)]
   expect light(points, 10, inside(0, 0, 20, 20)) == "(5, 10) [0, 1] 1"
+}
+
+test "it stops just short of a penalty, on the side that's nearest to the aim" {
+  points = [at(0, 0, 5), at(0, -2, -1)]
+  expect light(points, 10, whole) == "(-1, 3) [0] 5"
+
+  // From (0, 3) the penalty would be on the border.
+  expect light(points, 10) == "(1/131072, 3) [0] 5"
+}
+
+test "it slides along bounds that leave it only a line" {
+  points = [at(50, 5, 5), at(53, 5, -1)]
+  (x, y) = place_disk(points, 11, inside(0, 0, 100, 11), centered: true).window.center.to_floats()
+  expect 47.522 < x < 47.523 and y == 5.5
+}
+
+test "it gets close to a penalty at any scale" {
+  scale = each(1_000, 1 << 40, Int.max_value() / 10)
+  best = place_disk([at(0, 0, 5), at(0, -2 * scale, -1)], 10 * scale, centered: true)
+  (x, y) = best.window.center.to_floats()
+  expect best.covered == [0] and x.hypot(y) < 3.0001 * F64(scale)
+}
+
+test "it stays if its grid is too coarse for the only gap" {
+  points = cusp(1_000_000)
+  expect place_disk(points, 2_000_000, centered: true) == place_disk(points, 2_000_000)
+}
+
+// The model below tries every center on quarters, and so the numbers have to be small.
+
+// Returns the square of a distance as a fraction.
+fn squared_gap(a: Position, b: Position) -> (Integer, Integer) {
+  x = a.x_numerator.mul(b.denominator).sub(b.x_numerator.mul(a.denominator))
+  y = a.y_numerator.mul(b.denominator).sub(b.y_numerator.mul(a.denominator))
+  (x.pow(2).add(y.pow(2)), a.denominator.mul(b.denominator).pow(2))
+}
+
+fn is_less(a: (Integer, Integer), b: (Integer, Integer)) -> Bool {
+  a.0.mul(b.1).compare(b.0.mul(a.1)) < 0
+}
+
+// Returns the first center with the least measure.
+fn least_by(centers: [Position], measure: fn(Position) -> (Integer, Integer)) -> Position {
+  var best = copy centers[0], least = measure(best)
+  for center in centers {
+    size = measure(center)
+    if is_less(size, least) { (best, least) = (center, size) }
+  }
+
+  best
+}
+
+// Of the centers that are equally far from two or three subjects, this is the one whose farthest
+// subject is nearest.
+fn model_middle(subjects: [Point]) -> Position {
+  var centers = List<Position>()
+  for i, a in subjects {
+    for j, b in subjects[..i + 1] {
+      centers.push(Position.at(a.x + b.x, a.y + b.y, 2))
+      for c in subjects[..j] {
+        (b_x, b_y, c_x, c_y) = (b.x - a.x, b.y - a.y, c.x - a.x, c.y - a.y)
+        (to_b, to_c) = (b_x * b_x + b_y * b_y, c_x * c_x + c_y * c_y)
+        scale = 2 * (b_x * c_y - b_y * c_x)
+        if scale == 0 { continue }
+        (x, y) = (scale * a.x + c_y * to_b - b_y * to_c, scale * a.y + b_x * to_c - c_x * to_b)
+        centers.push(Position.at(x * scale.sign(), y * scale.sign(), scale.abs()))
+      }
+    }
+  }
+
+  least_by(centers, center => {
+    gaps = subjects.map(point => squared_gap(Position.at(point.x, point.y), center))
+    var greatest = copy gaps[0]
+    for gap in gaps {
+      if is_less(greatest, gap) { greatest = gap }
+    }
+
+    greatest
+  })
+}
+
+// Returns x and y in quarters, in order of x and then of y.
+fn obedient_centers(diameter: Int, limits: Limits) -> List<(Int, Int)> {
+  step = if limits.on_whole_numbers { 4 } else { 1 }
+  var centers = List<(Int, Int)>()
+  for column in -52 / step..=52 / step {
+    for row in -52 / step..=52 / step { centers.push((column * step, row * step)) }
+  }
+
+  bounds = limits.bounds else return centers
+  centers.filter(((x, y)) => {
+    [x - 4 * bounds.min_x, 4 * bounds.max_x - x, y - 4 * bounds.min_y, 4 * bounds.max_y - y].all(
+      gap => gap >= 2 * diameter
+    )
+  })
+}
+
+fn model_aim(middle: Position, diameter: Int, limits: Limits) -> Position {
+  if limits.on_whole_numbers {
+    centers = obedient_centers(diameter, limits).map(((x, y)) => Position.at(x, y, 4))
+    return least_by(centers, center => squared_gap(center, middle))
+  }
+
+  // Each of its coordinates is the middle's own, or else on a wall.
+  bounds = limits.bounds else return middle
+  scale = middle.denominator.to_int() else panic("it's small")
+  (x, y) = (
+    middle.x_numerator.to_int() else panic("it's small"),
+    middle.y_numerator.to_int() else panic("it's small"),
+  )
+  Position.at(
+    (2 * x).clamp((2 * bounds.min_x + diameter) * scale, (2 * bounds.max_x - diameter) * scale),
+    (2 * y).clamp((2 * bounds.min_y + diameter) * scale, (2 * bounds.max_y - diameter) * scale),
+    2 * scale,
+  )
+}
+
+fn expect_centered(points: [Point], diameter: Length, limits: Limits) {
+  plain = place_disk(points, diameter, limits) catch reason {
+    expect light(points, diameter, limits) fails (reason)
+    return
+  }
+
+  best = place_disk(points, diameter, limits, centered: true)
+  subjects =
+    plain.covered.map(i => points[i]).filter(point => point.is_required or point.weight > 0)
+  if subjects.is_empty() {
+    expect best == plain
+    return
+  }
+
+  aim = model_aim(model_middle(subjects), diameter, limits)
+  left_over = squared_gap(best.window.center, aim)
+  expect best.total == plain.total
+  expect not is_less(squared_gap(plain.window.center, aim), left_over)
+  expect_obeys(limits, best.window.center, diameter, (diameter, diameter))
+
+  at_aim = Disk { center: aim, diameter }
+  if at_aim.tally(points).total == plain.total
+      and points.all(point => at_aim.covers(point) or not point.is_required) {
+    expect best == at_aim.tally(points)
+    return
+  }
+
+  dodged = points.filter(point => point.weight < 0 and not plain.window.covers(point))
+  expect subjects.all(point => best.window.covers(point))
+  expect not dodged.any(point => best.window.covers(point))
+  for (x, y) in obedient_centers(diameter, limits) {
+    if subjects.all(point => covers(x, y, diameter, point))
+        and not dodged.any(point => covers(x, y, diameter, point)) {
+      expect not is_less(squared_gap(Position.at(x, y, 4), aim), left_over)
+    }
+  }
+}
+
+fn covers(x: Int, y: Int, diameter: Int, point: Point) -> Bool {
+  (4 * point.x - x).pow(2) + (4 * point.y - y).pow(2) <= 4 * diameter * diameter
+}
+
+test "it agrees with the model on crowded points" (seed: u64) {
+  var rng = random.new(seed)
+  (count, side, diameter) = (rng.below(14), 1 + rng.below(14), rng.below(12))
+  cost = 2 * rng.below(3)
+  points =
+    scattered(edit rng, count, side).map(point => Point { ..point, weight: point.weight - cost })
+  bounds = bounds_for(edit rng, diameter, diameter, 8)
+  for limits in [Limits {}, Limits { bounds }, whole, Limits { ..whole, bounds }] {
+    expect_centered(points, diameter, limits)
+  }
+}
+
+test "it keeps the total and the limits on any numbers" (
+  points: [Point; 4],
+  diameter: Length,
+  limits: Limits,
+) {
+  free = points.map(point => Point { ..point, is_required: false })
+  size = if limits.on_whole_numbers { diameter % 1_000 } else { diameter }
+  plain = place_disk(free, size, limits) catch _ { return }
+  best = place_disk(free, size, limits, centered: true)
+  expect best.total == plain.total
+  expect_obeys(limits, best.window.center, size, (size, size))
 }

@@ -2,6 +2,9 @@
 
 pub module
 
+part proofs/catchment
+
+import ./centering { subjects_of }
 import ./disk/centering as disk_centering
 import ./disk/fit as disk_fit
 import ./disk/limited_fit
@@ -144,7 +147,15 @@ pub fn place_disk(
 
   if limited_fit.refusal(points, diameter, limits) is some(reason) { fail reason }
 
-  // The search isn't proved, so what it says of its center is checked exactly.
+  placement = best_disk(points, diameter, limits)
+  if centered { disk_centering.centered(placement, points, limits) } else { placement }
+}
+
+// The search isn't proved, so what it says of its center is checked exactly.
+fn best_disk(points: [Point], diameter: Length, limits: Limits) -> Placement<Disk> {
+  proved require disk_fit.fits(points, diameter)
+  claim result.window.diameter == diameter and disk_centering.is_sound(result, points, limits)
+
   best = disk_search.best_center(points, diameter, limits)
   disk = Disk { center: best.center, diameter }
   if points.any(point => point.is_required and not disk.covers(point)) {
@@ -155,5 +166,5 @@ pub fn place_disk(
 
   placement = disk.tally(points)
   if placement.total != best.total { panic("the search's center has the total that it won with") }
-  if centered { disk_centering.centered(placement, points, limits) } else { placement }
+  placement
 }

@@ -20,6 +20,11 @@ pub spec fn Position.is_whole(self) -> Bool {
     and @y_numerator.value() % @denominator.value() == 0
 }
 
+pub spec fn Position.is_on_halves(self) -> Bool {
+  2 * @x_numerator.value() % @denominator.value() == 0
+    and 2 * @y_numerator.value() % @denominator.value() == 0
+}
+
 // Returns the position (x / denominator, y / denominator), in its lowest terms.
 pub fn Position.new(x: Integer, y: Integer, denominator: Integer) -> Position {
   require denominator.sign() > 0

@@ -56,6 +56,10 @@ pub spec fn weight_in_rectangle(points: [Point], corner: Position, width: Int, h
   points.sum(point => if is_in_rectangle(point, corner, width, height) { point.weight } else { 0 })
 }
 
+pub spec fn weight_in_disk(points: [Point], center: Position, diameter: Int) -> Int {
+  points.sum(point => if is_in_disk(point, center, diameter) { point.weight } else { 0 })
+}
+
 // Whether the point is inside the rectangle or on its border.
 pub fn Rectangle.covers(self, point: Point) -> Bool {
   claim result == is_in_rectangle(point, @corner, @width, @height)
@@ -141,6 +145,8 @@ pub fn Disk.tally(self, points: [Point]) -> Placement<Disk> {
   claim every i, point in points {
     result.covered.has(i) == is_in_disk(point, @center, @diameter)
   }
+
+  claim result.total == weight_in_disk(points, @center, @diameter)
 
   is_covered = points.map(point => @covers(point))
   (covered, total) = add_up(points, is_covered)

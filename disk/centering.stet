@@ -1,21 +1,34 @@
 // Moves a best disk toward the middle of its subjects.
 
+part proofs/centering
+
 import big { Integer }
-import ../centering { dodged_penalties, subjects_of }
+import ../centering { dodged_penalties, is_no_farther, scaled_gap, subjects_of }
 import ../limits { Limits }
 import ../position { Position, quotient }
-import ../window { Disk, Length, Placement, Point }
+import ../window {
+  Disk, Length, Placement, Point, adds_up, is_allowed_center, is_in_disk, weight_in_disk,
+}
 import ./approach { nearer_center }
+import ./limited_fit { has_room }
 import ./middle { middle_of }
 import ./room { Range, Room }
 
 // Returns a placement with the same total as the best one that's given.
 pub fn centered(take best: Placement<Disk>, points: [Point], limits: Limits) -> Placement<Disk> {
-  subjects = subjects_of(points, best.covered)
-  if subjects.is_empty() { return best }
+  proved require is_sound(best, points, limits), has_room(best.window.diameter, limits)
+  claim is_sound(result, points, limits)
+  claim result.total == best.total and result.window.diameter == best.window.diameter
+  claim is_centered(
+    result,
+    best,
+    aim_of(subjects_of(points, best.covered), best.window.diameter, limits),
+    points,
+  )
 
+  subjects = subjects_of(points, best.covered)
   diameter = best.window.diameter
-  aim = nearest_obedient(middle_of(subjects), diameter, limits)
+  aim = aim_of(subjects, diameter, limits) else return best
   if if_as_good(Disk { center: aim, diameter }, points, best.total) is some(at_aim) {
     return at_aim
   }
@@ -23,7 +36,7 @@ pub fn centered(take best: Placement<Disk>, points: [Point], limits: Limits) -> 
   // The search measures from its grid, so what it finds may be no nearer than where the disk is.
   penalties = dodged_penalties(points, best.covered)
   center = nearer_center(best.window, aim, subjects, penalties, limits) else return best
-  if not is_no_farther(center, best.window.center, aim) { return best }
+  if not comes_as_near(center, best.window.center, aim) { return best }
 
   disk = Disk { center, diameter }
   if not room.obeys(disk, limits) {
@@ -42,12 +55,21 @@ fn if_as_good(disk: Disk, points: [Point], total: i128) -> Placement<Disk>? {
   if placement.total == total { placement } else { none }
 }
 
-// Returns the nearest center that obeys the limits. They hold along each axis separately.
-fn nearest_obedient(center: Position, diameter: Length, limits: Limits) -> Position {
+// Returns the center that obeys the limits and is nearest to the subjects' middle. The limits hold
+// along each axis separately.
+pub fn aim_of(subjects: [Point], diameter: Length, limits: Limits) -> Position? {
+  proved require has_room(diameter, limits)
+  claim (result is none) == subjects.is_empty()
+  claim if result is some(aim) { limits.allow_center(aim, diameter) }
+
+  if subjects.is_empty() { return none }
+  Position { x_numerator, y_numerator, denominator } = middle_of(subjects)
   inside = limits.bounds.map(bounds => Room(bounds, diameter))
-  x = nearest_along(center.x_numerator, center.denominator, inside?.across, limits.on_whole_numbers)
-  y = nearest_along(center.y_numerator, center.denominator, inside?.up, limits.on_whole_numbers)
-  Position(x, y, center.denominator.mul_int(2))
+  x = nearest_along(x_numerator, denominator, inside?.across, limits.on_whole_numbers)
+  y = nearest_along(y_numerator, denominator, inside?.up, limits.on_whole_numbers)
+  aim = Position(x, y, denominator.mul_int(2))
+  proof aim_obeys(aim, x.value(), y.value(), denominator.value(), diameter, limits)
+  aim
 }
 
 // The range is in halves, and the result is over twice the denominator.
@@ -57,6 +79,13 @@ fn nearest_along(
   range: Range?,
   is_whole: Bool,
 ) -> Integer {
+  proved require denominator.value() > 0
+  proved require if range is some(Range { low, high }) {
+    low <= high and (not is_whole or low < high or low % 2 == 0)
+  }
+
+  claim obeys_along(result.value(), 2 * denominator.value(), range, is_whole)
+
   var nearest = numerator.mul_int(2)
   if is_whole {
     // A tie goes to the lesser number.
@@ -76,7 +105,9 @@ fn nearest_along(
   }
 }
 
-fn is_no_farther(center: Position, other: Position, aim: Position) -> Bool {
+fn comes_as_near(center: Position, other: Position, aim: Position) -> Bool {
+  claim result == is_no_farther(center, other, aim)
+
   to_center = scaled_distance(center, aim).mul(other.denominator.mul(other.denominator))
   to_other = scaled_distance(other, aim).mul(center.denominator.mul(center.denominator))
   to_center.compare(to_other) <= 0
@@ -84,6 +115,8 @@ fn is_no_farther(center: Position, other: Position, aim: Position) -> Bool {
 
 // Returns the square of the distance, times the squares of both denominators.
 fn scaled_distance(a: Position, b: Position) -> Integer {
+  claim result.value() == scaled_gap(a, b)
+
   x = a.x_numerator.mul(b.denominator).sub(b.x_numerator.mul(a.denominator))
   y = a.y_numerator.mul(b.denominator).sub(b.y_numerator.mul(a.denominator))
   x.mul(x).add(y.mul(y))

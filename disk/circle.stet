@@ -67,7 +67,7 @@ pub fn Circle.grown(self, points: [Point], outlier: Size) -> Circle {
   proved require scaled_gap_squared(points[outlier], @center) > @size(points)
   claim result.is_smallest(points) and result.rank(points) > @rank(points)
   claim every i in result.support { i == outlier or @support.has(i) }
-  claim every diameter: Int {
+  claim every diameter: i128 {
     if groups_fit(points, @support, outlier, diameter) { result.fits(points, diameter) }
   }
 

@@ -72,6 +72,7 @@ pub fn Axis.new(coordinates: [Int], length: Length, step: Step, allowed: Halves)
   require allowed.start < allowed.end
   proved require allowed.is_usable(), is_in_order(coordinates)
   claim result.allowed() == allowed and result.tracks(coordinates, length, step)
+  claim if allowed.start % 2 == 0 { is_on_steps(result.cuts, step, allowed) }
   claim result.cuts.size <= 2 * coordinates.size + 2
   claim never panics
   claim terminates
@@ -85,10 +86,12 @@ pub fn Axis.new(coordinates: [Int], length: Length, step: Step, allowed: Halves)
     invariant i <= entered <= coordinates.size and spans.size == coordinates.size
     invariant is_cut_up_to(cuts, coordinates, length, step, allowed, entered, i)
     invariant has_spans(cuts, spans, coordinates, length, step, allowed, entered, i)
+    invariant if allowed.start % 2 == 0 { is_on_steps(cuts, step, allowed) }
 
     leaves_at = covering(coordinate, length, step).end
     while entered < coordinates.size {
       invariant has_spans(cuts, spans, coordinates, length, step, allowed, entered, i)
+      invariant if allowed.start % 2 == 0 { is_on_steps(cuts, step, allowed) }
 
       enters_at = covering(coordinates[entered], length, step).start
       if enters_at > leaves_at { break }

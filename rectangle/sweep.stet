@@ -32,6 +32,7 @@ pub fn best_corner(points: [Point], width: Length, height: Length, limits: Limit
     }
   }
 
+  claim result.is_on_halves()
   claim if points.all(point => point.weight >= 0) { result.is_whole() }
 
   if points.is_empty() and limits.bounds is none { return Position.at(0, 0) }

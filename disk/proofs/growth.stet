@@ -12,7 +12,7 @@ spec fn Circle.is_made_from(self, points: [Point], support: [Size], outlier: Int
 
   @is_smallest(points)
     and (every i in @support { i == outlier or support.has(i) })
-    and every diameter: Int {
+    and every diameter: i128 {
       if groups_fit(points, support, outlier, diameter) { @fits(points, diameter) }
     }
 }
@@ -46,7 +46,7 @@ spec fn Circle.has_larger_group(self, points: [Point], outlier: Int, count: Int)
 proof fn triangle_compares(circle: Circle, triangle: Circle, points: [Point], sides: Sides) {
   require sides.is_acute(), triangle.scale() == sides.whole()
   require triangle.size(points) == sides.product() * sides.whole()
-  claim every diameter: Int {
+  claim every diameter: i128 {
     if sides.fits_if_acute(diameter) { triangle.fits(points, diameter) }
   } by {
     mul_monotonic(4 * sides.product(), diameter * diameter * sides.whole(), sides.whole())

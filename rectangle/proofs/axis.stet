@@ -14,6 +14,10 @@ spec fn is_rising(cuts: [i128]) -> Bool {
   }
 }
 
+pub spec fn is_on_steps(cuts: [i128], step: Step, allowed: Halves) -> Bool {
+  every cut in cuts { cut % step == 0 or cut == allowed.end }
+}
+
 spec fn entry_cut(coordinate: Int, length: Int, allowed: Halves) -> Int {
   max(allowed.start, min(2 * (coordinate - length), allowed.end))
 }

@@ -3,7 +3,7 @@
 part of sweep
 
 // The weight that's covered from the corner (x, y), in halves.
-spec fn total_at(points: [Point], width: Int, height: Int, step: Int, x: Int, y: Int) -> Int {
+pub spec fn total_at(points: [Point], width: Int, height: Int, step: Int, x: Int, y: Int) -> Int {
   points.sum(point => if reaches(x, point.x, width, step) and reaches(y, point.y, height, step) {
     point.weight
   } else {
@@ -36,7 +36,7 @@ spec fn is_best_in(
 
 // The positions all keep the required points, and stay in the bounds. Any other position doesn't,
 // or if there are neither, covers nothing, as the first of these does.
-spec fn is_enough(
+pub spec fn is_enough(
   positions: Halves,
   points: [Point],
   along: pure fn(Point) -> Int,
@@ -149,7 +149,7 @@ proof fn cell_has_its_bands(
 }
 
 // A fraction as halves. If it isn't whole, this is the half between the same two whole numbers.
-spec fn in_halves(numerator: Int, denominator: Int) -> Int {
+pub spec fn in_halves(numerator: Int, denominator: Int) -> Int {
   require denominator > 0
 
   below = numerator.floor_div(denominator)
@@ -162,14 +162,14 @@ proof fn halves_reach_the_same(numerator: Int, denominator: Int, coordinate: Int
     == (0 <= coordinate * denominator - numerator <= length * denominator)
 }
 
-proof fn halves_are_kept(numerator: Int, denominator: Int, halves: Int) {
+pub proof fn halves_are_kept(numerator: Int, denominator: Int, halves: Int) {
   require denominator > 0, numerator * 2 == halves * denominator
   claim in_halves(numerator, denominator) == halves
   claim if halves % 2 == 0 { numerator % denominator == 0 }
 }
 
 // Any corner covers the same points as one on halves.
-proof fn halves_cover_the_same(
+pub proof fn halves_cover_the_same(
   points: [Point],
   width: Int,
   height: Int,
@@ -193,7 +193,7 @@ proof fn halves_cover_the_same(
     == total_at(points, width, height, step, x, y)
 }
 
-spec fn is_within(position: Int, length: Int, extent: Extent?) -> Bool {
+pub spec fn is_within(position: Int, length: Int, extent: Extent?) -> Bool {
   ends = extent else return true
   2 * ends.low <= position <= 2 * (ends.high - length)
 }
@@ -206,7 +206,7 @@ proof fn halves_compare_the_same(numerator: Int, denominator: Int, low: Int, hig
 }
 
 // Any corner obeys the same limits as one on halves.
-proof fn halves_obey_the_same(
+pub proof fn halves_obey_the_same(
   limits: Limits,
   width: Int,
   height: Int,

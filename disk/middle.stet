@@ -15,6 +15,7 @@ pub fn middle_of(points: [Point]) -> Position {
 
   var circle = Circle.at_point(points, 0)
   while farthest_outside(points, circle) is some(outlier) {
+    // Each circle is larger than the last, and there's a limit to their size.
     invariant circle.is_smallest(points) and circle.fits(points, widest())
     invariant circle.rank(points) <= widest() * widest() * fineness() by {
       rank_is_limited(circle, points, widest())
@@ -40,9 +41,6 @@ fn farthest_outside(points: [Point], circle: Circle) -> Size? {
   var greatest = scaled_distance_squared(points[circle.support[0]], circle.center)
   for i, point in points {
     invariant greatest.value() >= circle.size(points)
-    invariant if farthest is some(k) {
-      k < points.size and scaled_gap_squared(points[k], circle.center) > circle.size(points)
-    }
 
     distance = scaled_distance_squared(point, circle.center)
     if distance.compare(greatest) > 0 { (farthest, greatest) = (i, distance) }

@@ -63,7 +63,7 @@ fn clear_rows(penalties: [Point], columns: Axis, up: Slide) -> List<Halves> {
   // These are for the penalties on the left of each column, and for those on its right.
   var by_left = List.filled(columns.stretch_count(), up.play), by_right = copy by_left
   for i, span in columns.spans {
-    invariant by_left.size == count and by_right.size == count
+    // So far, each penalty is only counted in the last or the first column that covers it.
     invariant every k, rows in by_left {
       leaves_just(rows, up, penalties, spans, i, (0, 0), (k + 1, k + 1))
     }

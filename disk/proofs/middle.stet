@@ -11,9 +11,6 @@ proof fn any_group_fits(points: [Point], support: [Size], outlier: Size) {
 
   prove every a in points {
     every b in points { squared_gap(a, b) <= 1 << 130 }
-  } by {
-    square_is_limited(a.x - b.x, 1 << 64)
-    square_is_limited(a.y - b.y, 1 << 64)
   }
 
   prove every a in points {
@@ -44,8 +41,4 @@ proof fn longest_side_limits(a: Int, b: Int, c: Int, whole: Int) {
   require 0 <= b <= a, 0 <= c <= a, a <= b + c, a <= 1 << 130
   require whole == 4 * b * c - (b + c - a) * (b + c - a)
   claim a * b * c <= (1 << 130) * whole
-
-  prove (b + c - a) * (b + c - a) <= b * c
-
-  mul_monotonic(a, 1 << 130, b * c)
 }

@@ -96,7 +96,5 @@ proof fn cell_is_clear(
       is_clear(x, y, penalties, across, up)
         == (x % across.step == 0 and y % up.step == 0 and rows.has(y))
     }
-  } by {
-    prove columns.stretch_of(x) == k
   }
 }

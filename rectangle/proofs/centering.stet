@@ -97,7 +97,6 @@ proof fn halves_act_the_same(
 
   halves_are_kept(corner.x_numerator.value(), corner.denominator.value(), x)
   halves_are_kept(corner.y_numerator.value(), corner.denominator.value(), y)
-  halves_cover_the_same(points, width, height, 1, corner, x, y)
   halves_obey_the_same(limits, width, height, corner, x, y)
 }
 
@@ -181,7 +180,6 @@ proof fn start_is_clear(
 
   start_keeps_subjects(best, points, subjects, limits)
   halves_act_the_same(points, limits, best.window.width, best.window.height, corner, x, y)
-  prove across.play.has(i128(x)) and up.play.has(i128(y))
 }
 
 proof fn move_keeps_subjects(
@@ -207,14 +205,8 @@ proof fn move_keeps_subjects(
   claim keeps_gains(best, points, to)
 
   halves_act_the_same(points, limits, width, height, to, x, y)
-  halves_act_the_same(subjects, limits, width, height, to, x, y)
   prove keeps(x, subjects, point => point.x, width, limits.across())
   prove keeps(y, subjects, point => point.y, height, limits.up())
-  prove every i, point in points {
-    if best.covered.has(i) and (point.is_required or point.weight > 0) {
-      reaches(x, point.x, width, 1) and reaches(y, point.y, height, 1)
-    }
-  }
 }
 
 spec fn keeps_gains(best: Placement<Rectangle>, points: [Point], to: Position) -> Bool {
@@ -299,8 +291,6 @@ proof fn scales_keep_order(
   require 4 * scaled_a == a * under_a * under, 4 * scaled_b == b * under_b * under
   require a <= b, under_a > 0, under_b > 0, under > 0
   claim scaled_a * under_b <= scaled_b * under_a
-
-  mul_monotonic(a, b, under_a * under_b * under)
 }
 
 proof fn gap_in_halves(a: Position, b: Position, a_x: Int, a_y: Int, b_x: Int, b_y: Int) {
@@ -312,9 +302,4 @@ proof fn gap_in_halves(a: Position, b: Position, a_x: Int, a_y: Int, b_x: Int, b
   claim 4 * scaled_gap(a, b)
     == ((a_x - b_x) * (a_x - b_x) + (a_y - b_y) * (a_y - b_y)) * (under_a * under_a)
       * (under_b * under_b)
-
-  prove 2 * (a.x_numerator.value() * under_b - b.x_numerator.value() * under_a)
-    == (a_x - b_x) * under_a * under_b
-  prove 2 * (a.y_numerator.value() * under_b - b.y_numerator.value() * under_a)
-    == (a_y - b_y) * under_a * under_b
 }

@@ -3,7 +3,7 @@
 part proofs/middle
 
 import ../position { Position }
-import ../window { Point, scaled_gap_squared, square_is_limited }
+import ../window { Point, scaled_gap_squared }
 import ./circle {
   Circle, Sides, fineness, groups_fit, rank_is_limited, scaled_distance_squared, sides_of,
   squared_gap,

@@ -1,5 +1,5 @@
 import big { Integer }
-import catchment { Disk, Length, Limits, Point, Position, place_disk }
+import catchment { Bounds, Disk, Length, Limits, Point, Position, place_disk }
 import random
 import ./samples { at, bounds_for, cusp, inside, required, scattered, whole }
 import ./verdicts { expect_obeys }
@@ -57,12 +57,24 @@ test "an aim that misses a required point is no place to go, even if that point 
   expect light(points, 10, inside(0, 0, 20, 20)) == "(5, 10) [0, 1] 1"
 }
 
+test "it goes to an aim that trades one subject for another" {
+  points = [at(0, 10), at(6, 12, 5), at(10, 11)]
+  stage = inside(0, 0, 10, 20)
+  expect place_disk(points, 10, stage).covered == [0, 1]
+  expect light(points, 10, stage) == "(5, 11) [1, 2] 6"
+}
+
 test "it stops just short of a penalty, on the side that's nearest to the aim" {
   points = [at(0, 0, 5), at(0, -2, -1)]
   expect light(points, 10, whole) == "(-1, 3) [0] 5"
 
   // From (0, 3) the penalty would be on the border.
   expect light(points, 10) == "(1/131072, 3) [0] 5"
+}
+
+test "README.md's spotlight just misses the stagehand" {
+  pixels = Limits { ..inside(0, 0, 1_000, 600), on_whole_numbers: true }
+  expect light([at(500, 300), at(600, 300, -1)], 300, pixels) == "(450, 299) [0] 1"
 }
 
 test "it slides along bounds that leave it only a line" {
@@ -223,6 +235,24 @@ test "it agrees with the model on crowded points" (seed: u64) {
   bounds = bounds_for(edit rng, diameter, diameter, 8)
   for limits in [Limits {}, Limits { bounds }, whole, Limits { ..whole, bounds }] {
     expect_centered(points, diameter, limits)
+  }
+}
+
+test "it keeps its promises on crowded points that are enlarged to fill an Int's range" (
+  seed: u64,
+) {
+  var rng = random.new(seed)
+  scale = (Int.max_value() / 12) >> (rng.below(2) * rng.below(60))
+  (count, diameter) = (rng.below(10), rng.below(13))
+  points = scattered(edit rng, count, 14)
+    .map(point => Point { ..point, x: point.x * scale + rng.below(2), y: point.y * scale })
+  Bounds { min_x, min_y, max_x, max_y } = bounds_for(edit rng, diameter, diameter, 6)
+  for limits in [Limits {}, inside(min_x * scale, min_y * scale, max_x * scale, max_y * scale)] {
+    size = diameter * scale
+    plain = place_disk(points, size, limits) catch _ { continue }
+    best = place_disk(points, size, limits, centered: true)
+    expect best.total == plain.total
+    expect_obeys(limits, best.window.center, size, (size, size))
   }
 }
 

@@ -83,6 +83,12 @@ test "it slides along bounds that leave it only a line" {
   expect 47.522 < x < 47.523 and y == 5.5
 }
 
+test "an odd disk on whole numbers doesn't dodge a penalty by half a step out of its bounds" {
+  limits = Limits { ..inside(0, 0, 100, 100), on_whole_numbers: true }
+  best = place_disk([at(3, 50), at(11, 50, -1)], 11, limits, centered: true)
+  expect best.window.center.to_ints() is some((6, 47 | 53))
+}
+
 test "it gets close to a penalty at any scale" {
   scale = each(1_000, 1 << 40, Int.max_value() / 10)
   best = place_disk([at(0, 0, 5), at(0, -2 * scale, -1)], 10 * scale, centered: true)

@@ -43,3 +43,43 @@ unless another is given.
    likeliest is a checkerboard of weights 1 and -1, spaced 11 apart over a picture of 4,000 by 3,000.
    In those bounds, a disk 1,000 across took 7 minutes, where scattered points take 1 s. On whole
    numbers, a diameter of 1,000,000 took 70 s for 5,000 gains and penalties in a square of 1,000.
+
+## 2027-01-09, at f6eeb70 (a second look)
+
+I found no wrong total, wrong refusal or panic, and one more minor bug in speed. The code is the
+same as in the review above, so its bug and gaps still stand.
+
+### What I tried
+- The disk's best total on huge numbers, which the brute force above left out. On about 180,000
+  inputs of 3 to 14 points, centered and not, a separate sweep with 1,300 bits of precision agreed
+  with every total, and on which calls to refuse (about 4 in 10). They had points on or just off a
+  shared circle, clusters a diameter apart, diameters up to 2^63 - 1 and bounds with little room.
+- How near a blocked disk comes to its aim, in about 63,000 small cases with diameters from 10 to
+  10^9, against the true nearest center. Many had a penalty right beside a subject. None changed its
+  total or ended farther off. On whole numbers, with diameters up to 20,000, all came within 0.2% of
+  a diameter of the nearest center.
+- Times for over 100 large inputs, such as two crowds, a crowd in a corner of its bounds, smooth and
+  striped pixel maps, forbidden points, and a million points on two spots. Eight mixes of weights on
+  the 4,000 by 3,000 picture each took under 2 s, centered, under every mix of limits.
+- A separate project that adds the package as README.md says. The three examples print what they
+  say, and it can match refusals, compare placements and score windows of its own.
+
+### Bugs
+1. **Two crowds about a diameter apart can take a wide disk minutes, and README.md doesn't list them
+   as slow.** It says that a wide disk is slow when some weight is negative, but here all are 1.
+   - Input: the 20,000 pixels (i, j) and (100,000 + i, j), for i and j from 0 to 99, with a diameter
+     of 100,000 and no limits.
+   - Right: a total of 10,000, in seconds, or else a line in README.md, as NOTES.md requires. On
+     whole numbers it takes 0.2 s, and diameters of 99,800 and 100,200 take a millisecond.
+   - Seen: that total, after 41 s. With blocks of 220 by 220, I stopped it after 500 s, where whole
+     numbers take 1.4 s. It needs no lattice: 50,000 points scattered in each of two squares of
+     1,000, a million apart, took 576 s at a diameter of a million, and 4 s on whole numbers.
+   - The disk has to be far wider than a crowd. At 100 times, those scattered points take 12 s.
+
+### Known gaps, for the owner to decide
+1. **Three points are enough for a wide disk to stop well short,** though README.md's example of
+   that has 100,000 penalties and ends 1% off. Take a diameter of 1,000,000, with (333834, 1243436),
+   (694261, 1466223) of weight 2, and (694261, 1466221) of weight -1. Centered, it ends 364,330 from
+   the aim. On whole numbers it ends at (194261, 1466223), which covers the same points from
+   338,632, so the free disk is 7.6% farther off. At diameters up to 20,000, the worst miss was
+   about 1%.

@@ -33,7 +33,17 @@ fn block(side: Size, x: Int, y: Int) -> List<Point> {
   List.filled_by(side * side, i => Point { x: x + i % side, y: y + i / side })
 }
 
+fn row(count: Size, x: Int, y: Int) -> List<Point> {
+  List.filled_by(count, i => Point { x: x * i, y: y * i })
+}
+
 fn main() {
+  for (diameter, total) in [(99_998, 10_000), (99_999, 10_000), (100_000, 10_001)] {
+    for count in [20_000, 100_000] { confirm_total("a row", row(count, 10, 0), diameter, total) }
+  }
+
+  confirm_total("a diagonal", row(20_000, 1, 1), 10_001, 7_072)
+
   blocks = block(100, 0, 0) + block(100, 100_000, 0)
   confirm_total("two blocks", blocks, 100_000, 10_000)
   confirm_total("two blocks", blocks, 100_200, 20_000)

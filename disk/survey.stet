@@ -1,9 +1,10 @@
 // Rules out most turns before they're made, by branch and bound over squares of centers.
 //
 // For a square, each site is surely covered, surely missed or in doubt, which bounds the total of
-// any center in it. A square is dropped if a center that we know does as well, and is otherwise
-// split. If it's too small to split, its doubtful sites become leads. The best total is then either
-// the known center's, or is found in the turn about some lead.
+// any center in it. Where the doubtful sites' circles run side by side, lanes.stet has a closer
+// bound. A square is dropped if a center that we know does as well, and is otherwise split. If it's
+// too small to split, its doubtful sites become leads. The best total is then either the known
+// center's, or is found in the turn about some lead.
 //
 // Floats are safe here, since a site that's within rounding of a border is always left in doubt.
 // Rounding grows with the first square, so each group of sites gets a survey of its own. Otherwise
@@ -11,6 +12,7 @@
 
 import big { Integer }
 import ../position { Position }
+import ./lanes { Area, Mark, are_side_by_side, best_lane }
 import ./room { Range }
 import ./sites { Site, Sites }
 
@@ -31,9 +33,6 @@ const relative_margin = 1e-13
 // After this many splits a square is smaller than the margin, so another would settle nothing.
 const max_splits = 44
 
-// A site, at its offset from the middle of its group. `member` is its place in the group.
-type Mark { x: F64, y: F64, weight: i128, is_required: Bool, member: Size }
-
 type Sum { total: i128 = 0, count: Int = 0, required_count: Int = 0 }
 
 // The centers within `half` of (x, y) along both axes. `sure` is for the sites that all of them
@@ -46,14 +45,14 @@ type Middle { x: F64, y: F64, total: i128 }
 type Walls { low: F64 = -F64.infinity(), high: F64 = F64.infinity() }
 
 // `to_beat` is the best total so far in any group, and `best` is where it was found, if that was in
-// this one. `bounds` has an entry for each member, which is none unless it's a lead.
+// this one. `bounds` is for the sites that are leads.
 type Search {
+  sites: read Sites,
   radius: F64,
   margin: F64,
-  required_count: Int,
   to_beat: i128?,
   best: Middle?,
-  bounds: List<i128?>,
+  bounds: Map<Size, i128> = Map(),
   across: Walls = Walls {},
   up: Walls = Walls {},
 }
@@ -79,20 +78,19 @@ pub fn survey(sites: Sites, to_beat: i128?) -> Survey {
 fn Survey.add_group(edit self, group: [Size], sites: Sites, to_beat: i128?) {
   (origin_x, reach_x) = middle_and_reach(group.map(i => sites.all[i].x))
   (origin_y, reach_y) = middle_and_reach(group.map(i => sites.all[i].y))
-  var marks = List.filled_by(group.size, member => {
-    Site { x, y, weight, is_required, .. } = sites.all[group[member]]
-    Mark { x: F64(x - origin_x), y: F64(y - origin_y), weight, is_required, member }
+  var marks = group.map(site => {
+    Site { x, y, weight, is_required, .. } = sites.all[site]
+    Mark { x: F64(x - origin_x), y: F64(y - origin_y), weight, is_required, site }
   })
 
   // A power of two keeps the middle of every square exact, and whole while that's possible.
   half = F64(power_of_two_from(max(reach_x, reach_y) + sites.diameter.ceil_div(2)))
   var search = Search {
+    sites,
     radius: F64(sites.diameter) / 2.0,
     margin: half * relative_margin,
-    required_count: sites.required_count,
     to_beat,
     best: none,
-    bounds: List.filled(marks.size, none),
   }
 
   if sites.room is some(room) {
@@ -104,9 +102,7 @@ fn Survey.add_group(edit self, group: [Size], sites: Sites, to_beat: i128?) {
     search.explore(whole, edit marks, max_splits)
   }
 
-  for member, entry in search.bounds {
-    if entry is some(bound) { @leads.push(Lead { site: group[member], bound }) }
-  }
+  for site, bound in search.bounds { @leads.push(Lead { site, bound }) }
 
   if search.best is some(best) {
     @known = Known { center: best.position(origin_x, origin_y), total: best.total }
@@ -151,9 +147,17 @@ fn Search.explore(edit self, square: Square, edit marks: [Mark], splits_left: Si
   @try_middle(square, doubtful)
   if @is_beaten(square.bound) { return }
 
+  var bound = square.bound
+  area = Area { x: square.x, y: square.y, leeway: square.half + @margin }
+  if are_side_by_side(doubtful, area, @radius) {
+    lane = best_lane(doubtful, area, @sites) else return
+    bound = square.sure.total + lane.total
+    if @is_beaten(bound) { return }
+  }
+
   if splits_left == 0 or not @is_worth_splitting(square, doubtful_count) {
     for mark in doubtful {
-      @bounds[mark.member] = max(square.bound, @bounds[mark.member] else square.bound)
+      @bounds[mark.site] = max(bound, @bounds.get(mark.site) else bound)
     }
 
     return
@@ -204,7 +208,7 @@ fn Search.square(self, x: F64, y: F64, half: F64, outer: Sum, marks: [Mark]) -> 
     hoped_for.add_if(is_in_doubt & (mark.is_required | (mark.weight > 0)), mark)
   }
 
-  if sure.required_count + hoped_for.required_count < @required_count { return none }
+  if sure.required_count + hoped_for.required_count < @sites.required_count { return none }
   Square { x, y, half, sure, bound: sure.total + hoped_for.total }
 }
 
@@ -219,7 +223,7 @@ fn Search.try_middle(edit self, square: Square, doubtful: [Mark]) {
   }
 
   if at_worst.count > 0
-      and at_worst.required_count == @required_count
+      and at_worst.required_count == @sites.required_count
       and not @is_beaten(at_worst.total) {
     @best = Middle { x: square.x, y: square.y, total: at_worst.total }
     @to_beat = at_worst.total

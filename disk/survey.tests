@@ -2,16 +2,9 @@ import random
 import ../window { Disk, Point }
 
 // A search whose first square has this half.
-fn search_for(diameter: Int, half: i128) -> Search {
+fn search_for(sites: Sites, half: i128) -> Search {
   margin = F64(half) * relative_margin
-  Search {
-    radius: F64(diameter) / 2.0,
-    margin,
-    required_count: 0,
-    to_beat: none,
-    best: none,
-    bounds: [],
-  }
+  Search { sites, radius: F64(sites.diameter) / 2.0, margin, to_beat: none, best: none }
 }
 
 // Returns the position that's this many of the smallest possible halves from the origin.
@@ -34,7 +27,8 @@ test "a site is only called covered or missed if it exactly is" (seed: u64) {
   var rng = random.new(seed)
   diameter = 1 + rng.below(1 << (1 + rng.below(61)))
   first_half = power_of_two_from(i128(diameter) << rng.below(3))
-  search = search_for(diameter, first_half)
+  sites = Sites([], diameter)
+  search = search_for(sites, first_half)
 
   // The square is in the first quadrant, and the site is above it and to its right.
   half = F64(first_half) * 0.5.powi(3 + rng.below(max_splits - 2))
@@ -49,7 +43,7 @@ test "a site is only called covered or missed if it exactly is" (seed: u64) {
         y: nudged(edit rng, corner.y + search.radius * angle.sin()),
       }
 
-      mark = Mark { x: F64(point.x), y: F64(point.y), weight: 1, is_required: false, member: 0 }
+      mark = Mark { x: F64(point.x), y: F64(point.y), weight: 1, is_required: false, site: 0 }
       (is_covered, is_in_doubt) = search.reach(mark, x, y, half)
       expect is_in_doubt or is_covered == disk.covers(point)
     }

@@ -101,8 +101,8 @@ fn order_of(number: F64) -> Int {
   if number < 0.0 { -order } else { order }
 }
 
-// The offset and the excess are exact before they're rounded, so two sites that are a hair more
-// than a diameter apart are never in one lane.
+// The offset and the excess are exact before they're rounded, so two sites that are a hair over a
+// diameter apart are never in one lane.
 fn band(mark: Mark, guide: Mark, area: Area, sites: Sites) -> Band {
   (site, origin) = (sites.all[mark.site], sites.all[guide.site])
   (offset_x, offset_y) = (i128(site.x) - origin.x, i128(site.y) - origin.y)

@@ -7,8 +7,8 @@ import ./center { center_for }
 import ./edge { best_on_edges }
 import ./fit
 import ./sites { Sites }
-import ./survey { Known, Lead, Survey, survey }
-import ./turn { Spot, best_spot }
+import ./survey { Depth, Known, survey }
+import ./turns { Turns }
 import ./whole_search { best_whole_center }
 
 // Returns the best center, and the total that the search expects there. Some center has to obey the
@@ -39,9 +39,14 @@ pub fn best_center(points: [Point], diameter: Length, limits: Limits = Limits {}
       return Known { center: Position.at(site.x, site.y), total: site.weight }
     }
   } else {
-    Survey { known, leads } = survey(sites, best?.total)
-    best = known else best
-    if best_of_turns(sites, leads, best?.total) is some(spot) {
+    // A close survey starts over, so it's only made if the rough one leaves many turns.
+    var turns = Turns(sites)
+    for depth in Depth.all {
+      best = survey(sites, best?.total, depth, edit turns) else best
+      if follow_leads(edit turns, sites, best?.total, may_give_up: depth is :rough) { break }
+    }
+
+    if turns.best is some(spot) and turns.best_total(best?.total) != best?.total {
       return Known { center: center_for(spot, points, diameter, sites.room), total: spot.total }
     }
   }
@@ -49,18 +54,16 @@ pub fn best_center(points: [Point], diameter: Length, limits: Limits = Limits {}
   best else panic("some center is allowed")
 }
 
-// Returns the best spot in the turns about the leads, if it beats the total that's already known.
-fn best_of_turns(sites: Sites, leads: [Lead], known_total: i128?) -> Spot? {
-  var best: Spot? = none, to_beat = known_total
-  for lead in leads {
-    if to_beat is some(total) and total >= lead.bound { break }
-    spot = best_spot(sites.all[lead.site], sites) else continue
-    if to_beat is some(total) and total >= spot.total { continue }
-    to_beat = spot.total
-    best = spot
+// Turns about the leads that might beat the known total. Returns false if it gave up, which it may
+// do when the turns' credit runs out.
+fn follow_leads(edit turns: Turns, sites: Sites, known_total: i128?, may_give_up: Bool) -> Bool {
+  for lead in turns.take_leads() {
+    if turns.best_total(known_total) is some(total) and total >= lead.bound { break }
+    if may_give_up and not turns.has_credit() { return false }
+    turns.make(lead.site, sites)
   }
 
-  best
+  true
 }
 
 // Returns a center at which the disk covers nothing.

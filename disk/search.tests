@@ -3,6 +3,16 @@ import ../limits { Bounds }
 import ../tests/samples { at, bounds_for, scattered, stray }
 import ../window { Disk }
 import ./room { Room }
+import ./turn { best_spot }
+
+// Returns the best total that one survey and its leads give, if that beats a known one. A search
+// seldom needs a close survey for a few points, and so the tests ask for each depth.
+fn surveyed_total(sites: Sites, known_total: i128?, depth: Depth) -> i128? {
+  var turns = Turns(sites)
+  total = survey(sites, known_total, depth, edit turns)?.total else known_total
+  _ = follow_leads(edit turns, sites, total, may_give_up: false)
+  turns.best_total(total)
+}
 
 // The survey settles most small cases by itself, so this also makes the turns that it would skip.
 fn expect_same_as_every_turn(points: [Point], diameter: Length) {
@@ -16,6 +26,9 @@ fn expect_same_as_every_turn(points: [Point], diameter: Length) {
   Known { center, total } = best_center(points, diameter)
   expect total == totals.max()
   expect Disk { center, diameter }.tally(points).total == totals.max()
+  for depth in Depth.all {
+    expect surveyed_total(sites, if sites.required_count == 0 { 0 } else { none }, depth) == total
+  }
 
   // This panics unless the spot's total can be had.
   if spots.max_by(spot => spot.total) is some(spot) { _ = center_for(spot, points, diameter) }
@@ -39,6 +52,29 @@ test "nor when the disk is so large that its border is nearly straight" (seed: u
   expect_same_as_every_turn(scattered(edit rng, 10, 8), 1 << (6 + rng.below(57)))
 }
 
+test "nor when crowds face each other across the disk, and share its border" (seed: u64) {
+  var rng = random.new(seed)
+  scale = 10 << rng.below(55)
+  spokes = [(3, 4), (-3, -4), (5, 0), (-5, 0)][rng.below(3)..]
+  points = scattered(edit rng, 2 + rng.below(20), 1 + rng.below(8)).map(point => {
+    (x, y) = spokes[rng.below(spokes.size)]
+    Point { ..point, x: point.x + x * scale, y: point.y + y * scale, weight: point.weight + 2 }
+  })
+
+  expect_same_as_every_turn(points, 10 * scale + rng.below(3) - 1)
+}
+
+test "nor on a row with a pattern of weights, where the disk just gets or misses a point" (
+  seed: u64,
+) {
+  var rng = random.new(seed)
+  scale = 1 << rng.below(54)
+  (x, y) = [(3, 4), (5, 0)][rng.below(2)]
+  weights = List.filled_by(1 + rng.below(3), _ => rng.below(5) - 1)
+  points = List.filled_by(30, i => at(x * scale * i, y * scale * i, weights[i % weights.size]))
+  expect_same_as_every_turn(points, 5 * scale * (1 + rng.below(29)) + rng.below(3) - 1)
+}
+
 // A center that covers nothing in its own group might cover another group's penalty.
 test "the survey only knows a center that covers something, and has at least its total" (
   seed: u64,
@@ -47,7 +83,9 @@ test "the survey only knows a center that covers something, and has at least its
   points = scattered(edit rng, 12, 12).map(point => Point { ..point, weight: point.weight - 3 })
   diameter = 1 + rng.below(6)
   to_beat: i128? = if points.any(point => point.is_required) { none } else { each(0, -100) }
-  known = survey(Sites(points, diameter), to_beat).known else return
+  sites = Sites(points, diameter)
+  var turns = Turns(sites)
+  known = survey(sites, to_beat, each(Depth.all), edit turns) else return
   there = Disk { center: known.center, diameter }.tally(points)
   expect not there.covered.is_empty() and there.total >= known.total
 }
@@ -56,10 +94,13 @@ fn crowd(edit rng: random.Rng) -> List<Point> {
   List.filled_by(2_000, _ => Point { x: rng.below(10_000), y: rng.below(10_000) })
 }
 
-// The most turns that the search may have to make after its survey.
+// The turns that a rough survey makes, and the most that it leaves to be made.
 fn turns_left(points: [Point], diameter: Length) -> Size {
-  Survey { known, leads } = survey(Sites(points, diameter), 0)
-  leads.count(lead => lead.bound > (known?.total else 0))
+  sites = Sites(points, diameter)
+  var turns = Turns(sites)
+  total = survey(sites, 0, :rough, edit turns)?.total else 0
+  made = List.filled_by(sites.all.size, site => turns.has_made(site)).count(is_made => is_made)
+  made + turns.take_leads().count(lead => lead.bound > total and not turns.has_made(lead.site))
 }
 
 test "few turns are left to make in a crowd" {
@@ -96,12 +137,15 @@ fn expect_same_in_bounds(points: [Point], diameter: Length, bounds: Bounds) {
   sites = Sites(points, diameter, bounds)
   room = Room(bounds, diameter)
   var totals = sites.all.filter_map(pivot => best_spot(pivot, sites)?.total)
-  if best_on_edges(sites, room) is some(best) { totals.push(best.total) }
+  on_edges = best_on_edges(sites, room)?.total
+  if on_edges is some(best) { totals.push(best) }
   if totals.is_empty() { return }
 
   Known { center, total } = best_center(points, diameter, Limits { bounds })
   expect total == totals.max() and room.has(center)
   expect Disk { center, diameter }.tally(points).total == total
+  if room.is_all_edge() { return }
+  for depth in Depth.all { expect surveyed_total(sites, on_edges, depth) == total }
 }
 
 test "the survey loses nothing in bounds, even where penalties can't be dodged" (seed: u64) {

@@ -4,7 +4,7 @@
 // any center in it. Where the doubtful sites' circles run side by side, lanes.stet has a closer
 // bound. A square is dropped if a center that we know does as well, and is otherwise split. If it's
 // too small to split, its doubtful sites become leads. The best total is then either the known
-// center's, or is found in the turn about some lead.
+// center's, or is found in the turn about some lead, or in one that the survey made on its way.
 //
 // Floats are safe here, since a site that's within rounding of a border is always left in doubt.
 // Rounding grows with the first square, so each group of sites gets a survey of its own. Otherwise
@@ -15,17 +15,24 @@ import ../position { Position }
 import ./lanes { Area, Mark, are_side_by_side, best_lane }
 import ./room { Range }
 import ./sites { Site, Sites }
+import ./turns { Turns }
 
 // This center is in the room, and there the disk covers every required site and has at least this
 // total.
 pub data Known { center: Position, total: i128 }
 
-// The turn about the site with this index needn't be made once a total of `bound` is known.
-pub data Lead { site: Size, bound: i128 }
+// A rough survey stops at small squares, and a close one goes on as far as floats can. In a small
+// square either may make a turn, since the best center is often in a sliver that no middle hits.
+//
+// Those turns get this share of the work that's done. A close survey only counts its small squares,
+// so if splitting them settles nothing, that adds about a third to the cost of their turns.
+pub table Depth | turns_share: F64 {
+  rough         | 0.0625
+  close         | 3.0
+}
 
-// `known` is none unless it beats the total that the survey was given. The leads are in falling
-// order of bound.
-pub data Survey { known: Known?, leads: List<Lead> }
+// Work is counted in sites that are in doubt in a square. The square itself takes this much more.
+const work_per_square = 5
 
 // As a share of the first square's size, this is some hundred times any rounding error.
 const relative_margin = 1e-13
@@ -45,37 +52,48 @@ type Middle { x: F64, y: F64, total: i128 }
 type Walls { low: F64 = -F64.infinity(), high: F64 = F64.infinity() }
 
 // `to_beat` is the best total so far in any group, and `best` is where it was found, if that was in
-// this one. `bounds` is for the sites that are leads.
+// this one.
 type Search {
   sites: read Sites,
+  depth: Depth,
   radius: F64,
   margin: F64,
   to_beat: i128?,
   best: Middle?,
-  bounds: Map<Size, i128> = Map(),
+  work: Int = 0,
   across: Walls = Walls {},
   up: Walls = Walls {},
 }
 
-// `to_beat` is a total that can already be had.
-pub fn survey(sites: Sites, to_beat: i128?) -> Survey {
+// Returns a center, unless it finds none that beats `to_beat`, which is a total that can already be
+// had. The turns get its leads, and credit for as much work as it did.
+pub fn survey(sites: Sites, to_beat: i128?, depth: Depth, edit turns: Turns) -> Known? {
   require sites.diameter > 0
 
   // The richest go first, since a good total rules out more of the rest.
   var groups = sites.groups()
   groups.sort_by(group => -group.sum(i => max(sites.all[i].weight, 0)))
 
-  var found = Survey { known: none, leads: [] }
+  var best: Known? = none, work = 0
   for group in groups {
-    found.add_group(group, sites, found.known?.total else to_beat)
+    total = turns.best_total(best?.total else to_beat)
+    (known, group_work) = survey_group(group, sites, total, depth, edit turns)
+    best = known else best
+    work += group_work
   }
 
-  found.leads.sort_by(lead => -lead.bound)
-  found
+  turns.add_credit(F64(work))
+  best
 }
 
 // A center is only kept if it covers a site of this group, and so can't reach those of any other.
-fn Survey.add_group(edit self, group: [Size], sites: Sites, to_beat: i128?) {
+fn survey_group(
+  group: [Size],
+  sites: Sites,
+  to_beat: i128?,
+  depth: Depth,
+  edit turns: Turns,
+) -> (Known?, Int) {
   (origin_x, reach_x) = middle_and_reach(group.map(i => sites.all[i].x))
   (origin_y, reach_y) = middle_and_reach(group.map(i => sites.all[i].y))
   var marks = group.map(site => {
@@ -87,6 +105,7 @@ fn Survey.add_group(edit self, group: [Size], sites: Sites, to_beat: i128?) {
   half = F64(power_of_two_from(max(reach_x, reach_y) + sites.diameter.ceil_div(2)))
   var search = Search {
     sites,
+    depth,
     radius: F64(sites.diameter) / 2.0,
     margin: half * relative_margin,
     to_beat,
@@ -99,14 +118,12 @@ fn Survey.add_group(edit self, group: [Size], sites: Sites, to_beat: i128?) {
   }
 
   if search.square(0.0, 0.0, half, Sum {}, marks) is some(whole) {
-    search.explore(whole, edit marks, max_splits)
+    search.explore(whole, edit marks, max_splits, edit turns)
   }
 
-  for site, bound in search.bounds { @leads.push(Lead { site, bound }) }
-
-  if search.best is some(best) {
-    @known = Known { center: best.position(origin_x, origin_y), total: best.total }
-  }
+  known =
+    search.best.map(best => Known { center: best.position(origin_x, origin_y), total: best.total })
+  (known, search.work)
 }
 
 fn Walls.of(halves: Range, origin: i128) -> Walls {
@@ -137,7 +154,13 @@ fn power_of_two_from(number: i128) -> i128 {
 
 // The marks are those that were in doubt in the outer square. Every square works in the front of
 // that same list, so that a crowd isn't held once more for each split.
-fn Search.explore(edit self, square: Square, edit marks: [Mark], splits_left: Size) {
+fn Search.explore(
+  edit self,
+  square: Square,
+  edit marks: [Mark],
+  splits_left: Size,
+  edit turns: Turns,
+) {
   require splits_left <= max_splits
   decreases splits_left
 
@@ -147,19 +170,31 @@ fn Search.explore(edit self, square: Square, edit marks: [Mark], splits_left: Si
   @try_middle(square, doubtful)
   if @is_beaten(square.bound) { return }
 
-  var bound = square.bound
+  is_small = @is_small(square, doubtful_count)
   area = Area { x: square.x, y: square.y, leeway: square.half + @margin }
-  if are_side_by_side(doubtful, area, @radius) {
+  has_lanes = are_side_by_side(doubtful, area, @radius)
+  work = work_per_square + doubtful_count * if has_lanes { 2 } else { 1 }
+  @work += work
+  if is_small or @depth is :rough { turns.add_credit(F64(work) * @depth.turns_share) }
+
+  var bound = square.bound, beside_best: Size? = none
+  if has_lanes {
     lane = best_lane(doubtful, area, @sites) else return
-    bound = square.sure.total + lane.total
+    (bound, beside_best) = (square.sure.total + lane.total, lane.site)
     if @is_beaten(bound) { return }
   }
 
-  if splits_left == 0 or not @is_worth_splitting(square, doubtful_count) {
-    for mark in doubtful {
-      @bounds[mark.site] = max(bound, @bounds.get(mark.site) else bound)
+  if is_small {
+    // Once each doubtful site has had its turn, the square has nothing more to show.
+    pivot = next_pivot(doubtful, beside_best, turns) else return
+    if turns.has_credit() {
+      turns.make(pivot, @sites)
+      @to_beat = turns.best_total(@to_beat)
     }
+  }
 
+  if splits_left == 0 or (is_small and @depth is :rough) {
+    for mark in doubtful { turns.add_lead(mark.site, bound) }
     return
   }
 
@@ -171,7 +206,15 @@ fn Search.explore(edit self, square: Square, edit marks: [Mark], splits_left: Si
   )
 
   quarters.sort_by(quarter => -quarter.bound)
-  for quarter in quarters { @explore(quarter, edit doubtful, splits_left - 1) }
+  for quarter in quarters {
+    @explore(quarter, edit doubtful, splits_left - 1, edit turns)
+  }
+}
+
+// Returns a site that hasn't had its turn, and the favorite if that's one.
+fn next_pivot(doubtful: [Mark], favorite: Size?, turns: Turns) -> Size? {
+  if favorite is some(site) and not turns.has_made(site) { return site }
+  doubtful.first_where(mark => not turns.has_made(mark.site))?.site
 }
 
 // Returns how many of the marks are in doubt in the square.
@@ -188,11 +231,12 @@ fn Search.move_doubtful_to_front(self, square: Square, edit marks: [Mark]) -> Si
 
 fn Search.is_beaten(self, bound: i128) -> Bool { @to_beat is some(total) and total >= bound }
 
-// A site is in doubt in a number of squares that doubles with each split. This stops when following
-// it further would cost about as much as its turn, which visits every site nearby.
-fn Search.is_worth_splitting(self, square: Square, doubtful_count: Size) -> Bool {
+// The number of squares in which a site is in doubt can double with each split. A square is small
+// if following a site all around its circle would cost as much as its turn, which visits every site
+// nearby. That overstates the cost when little of the circle is near the best center.
+fn Search.is_small(self, square: Square, doubtful_count: Size) -> Bool {
   nearby = F64(square.sure.count + doubtful_count)
-  square.half * nearby * 4.0 > @radius
+  square.half * nearby * 4.0 <= @radius
 }
 
 // Returns a square inside one with these sure and doubtful sites, or none if it misses the room or

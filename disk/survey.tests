@@ -4,7 +4,14 @@ import ../window { Disk, Point }
 // A search whose first square has this half.
 fn search_for(sites: Sites, half: i128) -> Search {
   margin = F64(half) * relative_margin
-  Search { sites, radius: F64(sites.diameter) / 2.0, margin, to_beat: none, best: none }
+  Search {
+    sites,
+    depth: :rough,
+    radius: F64(sites.diameter) / 2.0,
+    margin,
+    to_beat: none,
+    best: none,
+  }
 }
 
 // Returns the position that's this many of the smallest possible halves from the origin.

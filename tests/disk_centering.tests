@@ -69,7 +69,7 @@ test "it stops just short of a penalty, on the side that's nearest to the aim" {
   expect light(points, 10, whole) == "(-1, 3) [0] 5"
 
   // From (0, 3) the penalty would be on the border.
-  expect light(points, 10) == "(1/131072, 3) [0] 5"
+  expect light(points, 10) == "(-1/131072, 3) [0] 5"
 }
 
 test "README.md's spotlight just misses the stagehand" {

@@ -101,6 +101,26 @@ test "it stays if its grid is too coarse for the only gap" {
   expect place_disk(points, 2_000_000, centered: true) == place_disk(points, 2_000_000)
 }
 
+fn distance(center: Position, aim: Position) -> F64 {
+  ((x, y), (aim_x, aim_y)) = (center.to_floats(), aim.to_floats())
+  (x - aim_x).hypot(y - aim_y)
+}
+
+test "a wide disk gets to the tip of the thin crescent between a subject and a penalty" {
+  points = [at(333_834, 1_243_436), at(694_261, 1_466_223, 2), at(694_261, 1_466_221, -1)]
+  best = place_disk(points, 1_000_000, centered: true)
+  expect best.covered == [0, 1] and best.total == 3
+  expect distance(best.window.center, Position.at(1_028_095, 2_709_659, 2)) <= 338_633.0
+}
+
+test "a block of pixels doesn't keep it from moving past another" {
+  gains = List.filled_by(10_000, i => at(i % 100, i / 100))
+  penalties = List.filled_by(900, i => at(56 + i % 30, -77 + i / 30, -1))
+  best = place_disk(gains + penalties, 4_000, centered: true)
+  expect best.covered == List.filled_by(10_000, i => i) and best.total == 10_000
+  expect distance(best.window.center, Position.at(99, 99, 2)) <= 1_903.0
+}
+
 // The model below tries every center on quarters, and so the numbers have to be small.
 
 // Returns the square of a distance as a fraction.

@@ -8,7 +8,7 @@
 // where a circle meets a wall, and just beside that along the wall.
 
 import big { Integer }
-import catchment { Bounds, Limits, Point }
+import catchment { Bounds, Limits, Point, Position }
 
 // The center (x / scale, y / scale).
 type Center { x: Integer, y: Integer, scale: Integer }
@@ -71,6 +71,85 @@ pub fn better_total(
   }
 
   none
+}
+
+// Returns the least distance from the aim to a center that obeys the bounds, and at which the disk
+// covers just the required points. Unless that's the aim itself, it's beside a meeting, beside a
+// wall, or beside the place where one circle is nearest to the aim.
+pub fn least_distance(
+  points: [Point],
+  diameter: Int,
+  bits: Size,
+  aim: Position,
+  limits: Limits,
+) -> F64? {
+  from = Center { x: aim.x_numerator, y: aim.y_numerator, scale: aim.denominator }
+  var centers = on_walls(points, diameter, bits, limits) + [from]
+  for i, a in points {
+    centers.append(toward(from, a, diameter, bits))
+    for b in points[..i] { centers.append(around_meetings(a, b, diameter, bits)) }
+  }
+
+  scored = points.map(point => Point { ..point, weight: if point.is_required { 0 } else { -1 } })
+  centers
+    .filter(center => obeys(limits, center, diameter) and total_at(scored, center, diameter) == 0)
+    .map(center => {
+      (x, y) = (center.x.mul(from.scale), center.y.mul(from.scale))
+      across = x.sub(from.x.mul(center.scale)).divide_to_float(center.scale.mul(from.scale))
+      up = y.sub(from.y.mul(center.scale)).divide_to_float(center.scale.mul(from.scale))
+      (across else panic("it's finite")).hypot(up else panic("it's finite"))
+    })
+    .min()
+}
+
+// Returns centers just inside and outside a point's circle, in the direction of the aim.
+fn toward(aim: Center, point: Point, diameter: Int, bits: Size) -> List<Center> {
+  var x = aim.x.sub(aim.scale.mul_int(point.x)).shl(bits)
+  y = aim.y.sub(aim.scale.mul_int(point.y)).shl(bits)
+  if x.is_zero() and y.is_zero() { x = wide(1).shl(bits) }
+
+  length = x.pow(2).add(y.pow(2)).magnitude.sqrt().to_integer()
+  [-1, 1].map(step => {
+    scale = length.add_int(step).mul_int(2)
+    Center {
+      x: scale.mul_int(point.x).add(x.mul_int(diameter)),
+      y: scale.mul_int(point.y).add(y.mul_int(diameter)),
+      scale,
+    }
+  })
+}
+
+// The same as `least_distance`, but squared, for whole centers and an aim that's one of them. In
+// each column, it tries the aim's row and those at and beside each circle.
+pub fn least_whole_distance_squared(
+  points: [Point],
+  diameter: Int,
+  aim: (Int, Int),
+  limits: Limits,
+) -> Int? {
+  var least: Int? = none
+  for x in aim.0 - diameter..=aim.0 + diameter {
+    var rows: List<Int> = [aim.1]
+    for point in points {
+      slack = diameter.pow(2) - 4 * (x - point.x).pow(2)
+      if slack < 0 { continue }
+      reach = slack.isqrt() / 2
+      rows.extend([point.y - reach - 1, point.y - reach, point.y + reach, point.y + reach + 1])
+    }
+
+    for y in rows {
+      squared = (x - aim.0).pow(2) + (y - aim.1).pow(2)
+      if least is some(known) and known <= squared { continue }
+      if points.all(point => {
+        (4 * ((x - point.x).pow(2) + (y - point.y).pow(2)) <= diameter.pow(2)) == point.is_required
+      })
+          and obeys(limits, Center { x: wide(x), y: wide(y), scale: wide(1) }, diameter) {
+        least = squared
+      }
+    }
+  }
+
+  least
 }
 
 // A point, at its offset from another.

@@ -2,13 +2,18 @@
 // penalties.
 //
 // The nearest is seldom a fraction, and may not exist, since a penalty on the border is covered. So
-// this is a branch and bound over a fine grid, in exact numbers. It splits the larger blocks first,
-// and so has looked everywhere, if less closely, whenever its work runs out.
+// this starts with a branch and bound over a fine grid, in exact numbers. It splits the larger
+// blocks first, and so has looked everywhere, if less closely, whenever its work runs out.
+//
+// That gives a simple fraction, but can miss a thin gap. closing.stet then looks for a nearer
+// center. It misses nothing, but has nothing to show if it has to give up.
 
 import big { Integer }
 import ../limits { Limits }
 import ../position { Position, quotient }
 import ../window { Disk, Point }
+import ./closing { close_in }
+import ./corners { Corners }
 import ./room { Block, Range, Room }
 import ./whole_search { halves }
 
@@ -39,8 +44,8 @@ type Search {
   nearest: (i128, i128)? = none,
 }
 
-// Returns none unless it finds a center that's nearer on the grid than the disk's own. That one and
-// the aim have to obey the limits.
+// Returns none unless it finds a center that's nearer than the disk's own, if only on the grid.
+// That one and the aim have to obey the limits. The subjects have to be marked as required.
 pub fn nearer_center(
   disk: Disk,
   aim: Position,
@@ -73,8 +78,41 @@ pub fn nearer_center(
   }
 
   search.explore(block)
-  (best_x, best_y) = try search.nearest
-  Position.at(best_x, best_y, scale)
+  found = search.nearest.map(((best_x, best_y)) => Position.at(best_x, best_y, scale))
+  if limits.on_whole_numbers { return found }
+
+  so_far = Disk { ..disk, center: found else disk.center }
+  nearer_corner(so_far, aim, subjects + penalties, limits) else found
+}
+
+// Returns none unless it finds a center that's nearer than the disk's own by about a millionth of
+// its diameter.
+fn nearer_corner(disk: Disk, aim: Position, points: [Point], limits: Limits) -> Position? {
+  Disk { center, diameter } = disk
+  room = limits.bounds.map(bounds => Room(bounds, diameter))
+  tolerance = F64(diameter) / F64(fineness)
+  size = Integer.from_int(diameter).magnitude.bit_length()
+
+  // This grid has a center in any gap that's 1 / diameter⁵ wide. The thinnest that we know is the
+  // crescent in samples.tests, which is about 1 / radius⁴.
+  finest = Corners(aim, distance(center, aim) - tolerance, diameter, room, 5 * size + 30)
+  nearest = try close_in(finest, points, diameter)
+
+  // A coarser one often comes about as near, with a simpler fraction.
+  for bits in [30 - size, 60 - size] {
+    coarse = Corners(aim, distance(nearest, aim) + tolerance / 2.0, diameter, room, max(bits, 1))
+    if close_in(coarse, points, diameter) is some(simpler) { return simpler }
+  }
+
+  nearest
+}
+
+fn distance(a: Position, b: Position) -> F64 {
+  under = a.denominator.mul(b.denominator)
+  x = a.x_numerator.mul(b.denominator).sub(b.x_numerator.mul(a.denominator))
+  y = a.y_numerator.mul(b.denominator).sub(b.y_numerator.mul(a.denominator))
+  (across, up) = Position(x, y, under).to_floats()
+  across.hypot(up)
 }
 
 // It's even, so that the edges of the room are on the grid.

@@ -142,8 +142,7 @@ pub fn least_whole_distance_squared(
       if least is some(known) and known <= squared { continue }
       if points.all(point => {
         (4 * ((x - point.x).pow(2) + (y - point.y).pow(2)) <= diameter.pow(2)) == point.is_required
-      })
-          and obeys(limits, Center { x: wide(x), y: wide(y), scale: wide(1) }, diameter) {
+      }) and obeys(limits, Center { x: wide(x), y: wide(y), scale: wide(1) }, diameter) {
         least = squared
       }
     }

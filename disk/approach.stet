@@ -5,14 +5,15 @@
 // this starts with a branch and bound over a fine grid, in exact numbers. It splits the larger
 // blocks first, and so has looked everywhere, if less closely, whenever its work runs out.
 //
-// That gives a simple fraction, but can miss a thin gap. closing.stet then looks for a nearer
-// center. It misses nothing, but has nothing to show if it has to give up.
+// That gives a simple fraction, but can miss a thin gap, and so closing.stet then looks for a
+// nearer center. That misses nothing, but has nothing to show if it has to give up.
 
 import big { Integer }
 import ../limits { Limits }
 import ../position { Position, quotient }
 import ../window { Disk, Point }
 import ./closing { close_in }
+import ./columns { Columns }
 import ./corners { Corners }
 import ./room { Block, Range, Room }
 import ./whole_search { halves }
@@ -45,7 +46,7 @@ type Search {
 }
 
 // Returns none unless it finds a center that's nearer than the disk's own, if only on the grid.
-// That one and the aim have to obey the limits. The subjects have to be marked as required.
+// That one and the aim have to obey the limits, and the subjects have to be marked as required.
 pub fn nearer_center(
   disk: Disk,
   aim: Position,
@@ -79,7 +80,12 @@ pub fn nearer_center(
 
   search.explore(block)
   found = search.nearest.map(((best_x, best_y)) => Position.at(best_x, best_y, scale))
-  if limits.on_whole_numbers { return found }
+  if limits.on_whole_numbers {
+    // Unless its work ran out, the grid search has ruled out every nearer center.
+    if search.work_left > 0 { return found }
+    columns = Columns((x, y), Int(search.least), disk.diameter, block)
+    return close_in(columns, subjects + penalties, disk.diameter) else found
+  }
 
   so_far = Disk { ..disk, center: found else disk.center }
   nearer_corner(so_far, aim, subjects + penalties, limits) else found

@@ -1,0 +1,94 @@
+// The centers that may be nearest to an aim, on whole numbers.
+//
+// In each column of centers, one ray goes up from the aim's row and another goes down. Each stands
+// at its first center that suits the points that have been heeded.
+
+import ../limits { WholeDiameter }
+import ../position { Position }
+import ../window { Point }
+import ./closing { Candidates }
+import ./room { Block, Range }
+
+// All places here are offsets from the aim.
+type Ray { x: i32, y: i32, step: i8 }
+
+type Mark { x: Int, y: Int, is_required: Bool }
+
+// These are squares of distances: `reach` is the greatest that the disk covers, and only rays that
+// are less than `within` from the aim are kept.
+type Rules { reach: Int, within: Int, rows: Range, heeded: List<Mark> = [] }
+
+pub type Columns { aim: (i128, i128), rules: Rules, rays: List<Ray> }
+
+// The aim has to be in the block of allowed centers, and `within` is the square of a distance.
+pub fn Columns.new(
+  aim: (i128, i128),
+  within: Int,
+  diameter: WholeDiameter,
+  block: Block,
+) -> Columns {
+  var rays = List<Ray>()
+  for x in Int(block.across.low - aim.0)..=Int(block.across.high - aim.0) {
+    if x * x >= within { continue }
+    for step in [i8(-1), 1] { rays.push(Ray { x: i32(x), y: 0, step }) }
+  }
+
+  rows = Range { low: block.up.low - aim.1, high: block.up.high - aim.1 }
+  Columns { aim, rules: Rules { reach: diameter * diameter / 4, within, rows }, rays }
+}
+
+pub Columns is Candidates {
+  fn nearest(self) -> Position? {
+    ray = try @rays.min_by(ray => length_squared(ray.x, ray.y))
+    Position.at(@aim.0 + ray.x, @aim.1 + ray.y)
+  }
+
+  fn heed(edit self, point: Point) {
+    mark = Mark {
+      x: Int(point.x - @aim.0),
+      y: Int(point.y - @aim.1),
+      is_required: point.is_required,
+    }
+
+    @rules.heeded.push(mark)
+    var count = 0
+    for i in 0..@rays.size {
+      ray = @rays[i]
+      @rays[count] = if @rules.suits(ray.x, ray.y, mark) {
+        ray
+      } else {
+        @rules.moved_on(ray) else continue
+      }
+
+      count += 1
+    }
+
+    @rays.truncate(count)
+  }
+}
+
+// Returns none if the ray has no center left that suits every heeded point.
+fn Rules.moved_on(self, ray: Ray) -> Ray? {
+  var y = Int(ray.y)
+
+  // A point moves a ray just once, into its circle or out of it.
+  for _ in 0..=@heeded.size {
+    mark = @heeded.last_where(mark => not @suits(ray.x, y, mark))
+      else return Ray { ..ray, y: i32(y) }
+    slack = @reach - length_squared(ray.x - mark.x, 0)
+    if slack < 0 { return none }
+
+    next = mark.y + ray.step * if mark.is_required { -slack.isqrt() } else { slack.isqrt() + 1 }
+    if (next - y) * ray.step < 0 { return none }
+    y = next
+    if y < @rows.low or y > @rows.high or length_squared(ray.x, y) >= @within { return none }
+  }
+
+  none
+}
+
+fn Rules.suits(self, x: Int, y: Int, mark: Mark) -> Bool {
+  (length_squared(x - mark.x, y - mark.y) <= @reach) == mark.is_required
+}
+
+fn length_squared(x: Int, y: Int) -> Int { x * x + y * y }

@@ -14,8 +14,8 @@ pub trait Candidates {
   heed(edit self, point: Point)
 }
 
-// This keeps centering within its second. Only a long chain of penalties that each just block a
-// thin gap has been seen to need over 30.
+// This keeps centering within about a second. Blocks, rings and swarms of points take under 20, but
+// a fence whose every penalty blocks a little of a thin gap can take more.
 const max_heeded = 100
 
 // Returns none if no candidate is left, or if too many points are in the way.

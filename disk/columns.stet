@@ -18,7 +18,7 @@ type Mark { x: Int, y: Int, is_required: Bool }
 // are less than `within` from the aim are kept.
 type Rules { reach: Int, within: Int, rows: Range, heeded: List<Mark> = [] }
 
-pub type Columns { aim: (i128, i128), rules: Rules, rays: List<Ray> }
+pub type Columns { aim: (i128, i128), rules: Rules, rays: List<Ray>, closest: Ray? }
 
 // The aim has to be in the block of allowed centers, and `within` is the square of a distance.
 pub fn Columns.new(
@@ -34,12 +34,14 @@ pub fn Columns.new(
   }
 
   rows = Range { low: block.up.low - aim.1, high: block.up.high - aim.1 }
-  Columns { aim, rules: Rules { reach: diameter * diameter / 4, within, rows }, rays }
+  rules = Rules { reach: diameter * diameter / 4, within, rows }
+  closest = copy rays.min_by(ray => ray.x.abs())
+  Columns { aim, rules, rays, closest }
 }
 
 pub Columns is Candidates {
   fn nearest(self) -> Position? {
-    ray = try @rays.min_by(ray => length_squared(ray.x, ray.y))
+    ray = try @closest
     Position.at(@aim.0 + ray.x, @aim.1 + ray.y)
   }
 
@@ -51,16 +53,18 @@ pub Columns is Candidates {
     }
 
     @rules.heeded.push(mark)
-    var count = 0
-    for i in 0..@rays.size {
-      ray = @rays[i]
-      @rays[count] = if @rules.suits(ray.x, ray.y, mark) {
-        ray
-      } else {
-        @rules.moved_on(ray) else continue
-      }
+    @closest = none
 
+    // There can be two million rays, so this does everything in one pass.
+    var count = 0, least = @rules.within
+    for i in 0..@rays.size {
+      var ray = copy @rays[i]
+      if not @rules.suits(ray.x, ray.y, mark) { ray = @rules.moved_on(ray) else continue }
+      @rays[count] = ray
       count += 1
+
+      squared = length_squared(ray.x, ray.y)
+      if squared < least { (@closest, least) = (ray, squared) }
     }
 
     @rays.truncate(count)

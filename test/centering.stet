@@ -56,12 +56,38 @@ fn confirm_ring(radius: Int) {
   )
 }
 
-// The penalties are all close to the border at once, so the disk's approach runs out of work.
+// The penalties are all close to the border at once, so the grid search runs out of work.
 fn confirm_swarm(limits: Limits) {
   var rng = random.new(1)
   swarm = List.filled_by(count, _ => Point { x: 100 + rng.below(30), y: rng.below(30), weight: -1 })
   light = place_disk([Point { x: 0, y: 0 }] + swarm, 1_000, limits, centered: true)
-  confirm("a disk beside a swarm", light.covered == [0] and is_near(light.window.center, 400, 0.02))
+  confirm("a disk beside a swarm", light.covered == [0] and is_near(light.window.center, 400, 1e-5))
+}
+
+// The disk has to stay in the thin crescent between a subject and a penalty. A fence of more
+// penalties blocks that a little at a time, but for a gap at 250°. That's too many to close in on,
+// so the disk is left where the grid search put it.
+fn confirm_fence(limits: Limits) {
+  diameter = 1_000_000
+  var points: List<Point> = [
+    Point { x: 0, y: 0, is_required: true },
+    Point { x: -400_000, y: -200_000, is_required: true },
+    Point { x: 0, y: 2, weight: -1 },
+  ]
+
+  for i in 0..count {
+    degrees = 178.0 + 94.0 * F64(i) / F64(count)
+    if 250.0 < degrees < 252.0 { continue }
+    (angle, reach) = (degrees.to_radians(), F64(diameter - 4))
+    points.push(Point {
+      x: toward_zero(angle.cos() * reach),
+      y: toward_zero(angle.sin() * reach),
+      weight: -1,
+    })
+  }
+
+  light = place_disk(points, diameter, limits, centered: true)
+  confirm("a disk behind a fence", light.covered == [0, 1])
 }
 
 fn main() {
@@ -71,4 +97,6 @@ fn main() {
   for limits in [Limits {}, Limits { bounds: stage, on_whole_numbers: true }] {
     confirm_swarm(limits)
   }
+
+  for on_whole_numbers in [false, true] { confirm_fence(Limits { on_whole_numbers }) }
 }

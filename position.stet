@@ -15,6 +15,10 @@ pub spec fn Position.is_at(self, x: Int, y: Int, denominator: Int) -> Bool {
     and @y_numerator.value() * denominator == y * @denominator.value()
 }
 
+pub proof fn equal_just_at_the_same_place(a: Position, b: Position) {
+  claim (a == b) == a.is_at(b.x_numerator.value(), b.y_numerator.value(), b.denominator.value())
+}
+
 pub spec fn Position.is_whole(self) -> Bool {
   @x_numerator.value() % @denominator.value() == 0
     and @y_numerator.value() % @denominator.value() == 0

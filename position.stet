@@ -5,9 +5,16 @@ part proofs/position
 
 import big { Integer }
 
-// The position (x_numerator / denominator, y_numerator / denominator).
-pub data Position { x_numerator: Integer, y_numerator: Integer, denominator: Integer }
-  where denominator.sign() > 0
+// The position (x_numerator / denominator, y_numerator / denominator). It's always in its lowest
+// terms, so each place has just one. Make it with `Position.new` or `Position.at`.
+pub type Position {
+  pub readonly x_numerator: Integer,
+  pub readonly y_numerator: Integer,
+  pub readonly denominator: Integer,
+} where denominator.sign() > 0
+  claim are_coprime(@x_numerator.value(), @y_numerator.value(), @denominator.value())
+
+Position is Equal
 
 // Whether this is the position (x / denominator, y / denominator), in whatever terms.
 pub spec fn Position.is_at(self, x: Int, y: Int, denominator: Int) -> Bool {
@@ -17,6 +24,29 @@ pub spec fn Position.is_at(self, x: Int, y: Int, denominator: Int) -> Bool {
 
 pub proof fn equal_just_at_the_same_place(a: Position, b: Position) {
   claim (a == b) == a.is_at(b.x_numerator.value(), b.y_numerator.value(), b.denominator.value())
+
+  (under_a, under_b) = (a.denominator.value(), b.denominator.value())
+  if a.is_at(b.x_numerator.value(), b.y_numerator.value(), under_b) {
+    lowest_terms_are_least(
+      a.x_numerator.value(),
+      a.y_numerator.value(),
+      under_a,
+      b.x_numerator.value(),
+      b.y_numerator.value(),
+      under_b,
+    )
+    lowest_terms_are_least(
+      b.x_numerator.value(),
+      b.y_numerator.value(),
+      under_b,
+      a.x_numerator.value(),
+      a.y_numerator.value(),
+      under_a,
+    )
+    a.x_numerator.equals_by_value(b.x_numerator)
+    a.y_numerator.equals_by_value(b.y_numerator)
+    a.denominator.equals_by_value(b.denominator)
+  }
 }
 
 pub spec fn Position.is_whole(self) -> Bool {
@@ -40,11 +70,19 @@ pub fn Position.new(x: Integer, y: Integer, denominator: Integer) -> Position {
   common = common_divisor(of_x, y)
   proof divides_through(common.value(), of_x.value(), x.value())
   proof divides_through(common.value(), of_x.value(), denominator.value())
-  Position {
-    x_numerator: quotient(x, common),
-    y_numerator: quotient(y, common),
-    denominator: quotient(denominator, common),
-  }
+  (x_numerator, y_numerator) = (quotient(x, common), quotient(y, common))
+  under = quotient(denominator, common)
+  proof quotients_are_coprime(
+    x_numerator.value(),
+    y_numerator.value(),
+    under.value(),
+    common.value(),
+    of_x.value(),
+    x.value(),
+    y.value(),
+    denominator.value(),
+  )
+  Position { x_numerator, y_numerator, denominator: under }
 }
 
 // The same as `new`, for numbers of a fixed size.
@@ -90,6 +128,7 @@ pub fn quotient(numerator: Integer, denominator: Integer) -> Integer {
 fn common_divisor(positive: Integer, other: Integer) -> Integer {
   proved require positive.value() > 0
   claim divides(result.value(), positive.value()) and divides(result.value(), other.value())
+  claim result.value() == gcd(other.value(), positive.value())
 
   var a = copy other, b = copy positive
 
@@ -100,6 +139,7 @@ fn common_divisor(positive: Integer, other: Integer) -> Integer {
     invariant b.value() > 0
     invariant positive.value() == for_positive.0 * a.value() + for_positive.1 * b.value()
     invariant other.value() == for_other.0 * a.value() + for_other.1 * b.value()
+    invariant gcd(a.value(), b.value()) == gcd(other.value(), positive.value())
     decreases b.value()
 
     division = a.div_rem_floor(b) else panic("a remainder of 0 ends the loop")

@@ -111,7 +111,7 @@ fn small_gap(point: Point, from: Position) -> (i128, i128, Int)? {
   (x, y, scale)
 }
 
-pub fn big_gap(point: Point, from: Position) -> (Integer, Integer) {
+fn big_gap(point: Point, from: Position) -> (Integer, Integer) {
   claim result.0.value() == x_gap(point, from) and result.1.value() == y_gap(point, from)
 
   x = from.denominator.mul_int(point.x).sub(from.x_numerator)

@@ -63,7 +63,8 @@ pub fn aim_of(subjects: [Point], diameter: Length, limits: Limits) -> Position? 
   claim if result is some(aim) { limits.allow_center(aim, diameter) }
 
   if subjects.is_empty() { return none }
-  Position { x_numerator, y_numerator, denominator } = middle_of(subjects)
+  middle = middle_of(subjects)
+  Position { x_numerator, y_numerator, denominator } = middle
   inside = limits.bounds.map(bounds => Room(bounds, diameter))
   x = nearest_along(x_numerator, denominator, inside?.across, limits.on_whole_numbers)
   y = nearest_along(y_numerator, denominator, inside?.up, limits.on_whole_numbers)

@@ -4,17 +4,27 @@ part proofs/circle, proofs/growth
 
 import big { Integer }
 import ../position { Position }
-import ../window { Point, big_gap, scaled_gap_squared, square_is_limited, x_gap, y_gap }
+import ../window { Point, square_is_limited }
 
-// The smallest circle around one, two or three points, which are all on its border. Its center
-// isn't in its lowest terms.
-pub data Circle { support: List<Size>, center: Position }
+// The smallest circle around one, two or three points, which are all on its border.
+pub data Circle { support: List<Size>, center: Center }
+
+// Unlike a position, this needn't be in its lowest terms. The proofs rely on its denominator.
+pub data Center { x_numerator: Integer, y_numerator: Integer, denominator: Integer }
+  where denominator.sign() > 0
+
+pub fn Center.of(position: Position) -> Center {
+  Position { x_numerator, y_numerator, denominator } = position
+  Center { x_numerator, y_numerator, denominator }
+}
+
+pub fn Center.position(self) -> Position { Position(@x_numerator, @y_numerator, @denominator) }
 
 pub fn Circle.at_point(points: [Point], a: Size) -> Circle {
   require a < points.size
   claim result.support == [a] and result.is_smallest(points) and result.size(points) == 0
 
-  center = Position {
+  center = Center {
     x_numerator: Integer.from_int(points[a].x),
     y_numerator: Integer.from_int(points[a].y),
     denominator: Integer.from_int(1),
@@ -28,7 +38,7 @@ fn Circle.around_pair(points: [Point], a: Size, b: Size) -> Circle {
   claim result.support == [a, b] and result.is_smallest(points)
   claim result.size(points) == squared_gap(points[a], points[b]) and result.scale() == 2
 
-  center = Position {
+  center = Center {
     x_numerator: Integer.from_i128(i128(points[a].x) + points[b].x),
     y_numerator: Integer.from_i128(i128(points[a].y) + points[b].y),
     denominator: Integer.from_int(2),
@@ -50,7 +60,7 @@ fn Circle.around_triangle(points: [Point], a: Size, b: Size, c: Size) -> Circle?
   }
 
   (p, q, r) = try acute_shares(points[a], points[b], points[c])
-  center = Position {
+  center = Center {
     x_numerator: p.mul_int(points[a].x).add(q.mul_int(points[b].x)).add(r.mul_int(points[c].x)),
     y_numerator: p.mul_int(points[a].y).add(q.mul_int(points[b].y)).add(r.mul_int(points[c].y)),
     denominator: p.add(q).add(r),
@@ -140,10 +150,11 @@ pub fn distance_squared(a: Point, b: Point) -> Integer {
   x.mul(x).add(y.mul(y))
 }
 
-// Returns the square of the distance times the square of the position's denominator.
-pub fn scaled_distance_squared(point: Point, from: Position) -> Integer {
+// Returns the square of the distance times the square of the center's denominator.
+pub fn scaled_distance_squared(point: Point, from: Center) -> Integer {
   claim result.value() == scaled_gap_squared(point, from)
 
-  (x, y) = big_gap(point, from)
+  x = from.denominator.mul_int(point.x).sub(from.x_numerator)
+  y = from.denominator.mul_int(point.y).sub(from.y_numerator)
   x.mul(x).add(y.mul(y))
 }

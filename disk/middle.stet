@@ -3,10 +3,10 @@
 part proofs/middle
 
 import ../position { Position }
-import ../window { Point, scaled_gap_squared }
+import ../window { Point }
 import ./circle {
-  Circle, Sides, fineness, groups_fit, rank_is_limited, scaled_distance_squared, sides_of,
-  squared_gap,
+  Circle, Sides, fineness, groups_fit, rank_is_limited, scaled_distance_squared, scaled_gap_squared,
+  sides_of, squared_gap,
 }
 
 // The circle grows to take in the farthest point, until none is outside.
@@ -27,8 +27,7 @@ pub fn middle_of(points: [Point]) -> Position {
     circle = circle.grown(points, outlier)
   }
 
-  Position { x_numerator, y_numerator, denominator } = circle.center
-  Position(x_numerator, y_numerator, denominator)
+  circle.center.position()
 }
 
 fn farthest_outside(points: [Point], circle: Circle) -> Size? {

@@ -3,11 +3,7 @@ import catchment { Position, place_disk }
 import ./samples { at }
 
 fn over_four(x: Int, y: Int) -> Position {
-  Position {
-    x_numerator: Integer.from_int(x),
-    y_numerator: Integer.from_int(y),
-    denominator: Integer.from_int(4),
-  }
+  Position(Integer.from_int(x), Integer.from_int(y), Integer.from_int(4))
 }
 
 test "a position that a caller makes equals a center at the same place, and no other" {

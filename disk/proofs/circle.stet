@@ -8,6 +8,19 @@ pub spec fn squared_gap(a: Point, b: Point) -> Int {
   (a.x - b.x) * (a.x - b.x) + (a.y - b.y) * (a.y - b.y)
 }
 
+// These three are the same as a position's, in window.stet.
+pub spec fn x_gap(point: Point, from: Center) -> Int {
+  point.x * from.denominator.value() - from.x_numerator.value()
+}
+
+pub spec fn y_gap(point: Point, from: Center) -> Int {
+  point.y * from.denominator.value() - from.y_numerator.value()
+}
+
+pub spec fn scaled_gap_squared(point: Point, from: Center) -> Int {
+  x_gap(point, from) * x_gap(point, from) + y_gap(point, from) * y_gap(point, from)
+}
+
 // The squares of the sides that face a triangle's corners a, b and c.
 pub spec data Sides { a: Int, b: Int, c: Int }
 
@@ -66,15 +79,15 @@ pub spec fn Circle.fits(self, points: [Point], diameter: Int) -> Bool {
 }
 
 // The cross product of two points' offsets from a center.
-spec fn turn(a: Point, b: Point, center: Position) -> Int {
+spec fn turn(a: Point, b: Point, center: Center) -> Int {
   x_gap(a, center) * y_gap(b, center) - y_gap(a, center) * x_gap(b, center)
 }
 
-spec fn is_halfway(center: Position, a: Point, b: Point) -> Bool {
+spec fn is_halfway(center: Center, a: Point, b: Point) -> Bool {
   x_gap(a, center) + x_gap(b, center) == 0 and y_gap(a, center) + y_gap(b, center) == 0
 }
 
-spec fn is_inside(center: Position, a: Point, b: Point, c: Point) -> Bool {
+spec fn is_inside(center: Center, a: Point, b: Point, c: Point) -> Bool {
   (turn(a, b, center) > 0 and turn(b, c, center) > 0 and turn(c, a, center) > 0)
     or (turn(a, b, center) < 0 and turn(b, c, center) < 0 and turn(c, a, center) < 0)
 }
@@ -147,7 +160,7 @@ pub proof fn rank_is_limited(circle: Circle, points: [Point], diameter: Int) {
   )
 }
 
-proof fn shares_give_the_center(a: Point, b: Point, c: Point, center: Position) {
+proof fn shares_give_the_center(a: Point, b: Point, c: Point, center: Center) {
   spec sides = sides_of(a, b, c)
   spec p = share_of(sides.a, sides.c, sides.b)
   spec q = share_of(sides.b, sides.a, sides.c)
@@ -178,7 +191,7 @@ spec fn twice_area(a: Point, b: Point, c: Point) -> Int {
 }
 
 // Where a corner is, seen from the mean of the corners, weighted by p, q and r.
-proof fn gap_from_mean(a: Point, b: Point, c: Point, p: Int, q: Int, r: Int, center: Position) {
+proof fn gap_from_mean(a: Point, b: Point, c: Point, p: Int, q: Int, r: Int, center: Center) {
   require p > 0, q > 0, r > 0, center.denominator.value() == p + q + r
   require center.x_numerator.value() == p * a.x + q * b.x + r * c.x
   require center.y_numerator.value() == p * a.y + q * b.y + r * c.y

@@ -18,8 +18,15 @@ proof fn too_spread_to_cover(a: Point, b: Point, c: Point, p: Int, q: Int, r: In
       4 * sides_of(a, b, c).spread(p, q, r) <= ((p + q + r) * diameter) * ((p + q + r) * diameter)
     }
   } by {
-    spread_in_disk(a, b, c, p, q, r, center, diameter)
+    Position { x_numerator, y_numerator, denominator } = center
+    spread_in_disk(a, b, c, p, q, r, Center { x_numerator, y_numerator, denominator }, diameter)
   }
+}
+
+// The same as `is_in_disk`, for a center in any terms.
+spec fn is_in_reach(point: Point, center: Center, diameter: Int) -> Bool {
+  across = diameter * center.denominator.value()
+  4 * circles.scaled_gap_squared(point, center) <= across * across
 }
 
 proof fn spread_in_disk(
@@ -29,20 +36,20 @@ proof fn spread_in_disk(
   p: Int,
   q: Int,
   r: Int,
-  center: Position,
+  center: Center,
   diameter: Int,
 ) {
   require p >= 0, q >= 0, r >= 0
-  require is_in_disk(a, center, diameter),
-    is_in_disk(b, center, diameter),
-    is_in_disk(c, center, diameter)
+  require is_in_reach(a, center, diameter),
+    is_in_reach(b, center, diameter),
+    is_in_reach(c, center, diameter)
   claim 4 * sides_of(a, b, c).spread(p, q, r) <= ((p + q + r) * diameter) * ((p + q + r) * diameter)
 
   scale = center.denominator.value()
   whole = p + q + r
-  mean = p * scaled_gap_squared(a, center)
-    + q * scaled_gap_squared(b, center)
-    + r * scaled_gap_squared(c, center)
+  mean = p * circles.scaled_gap_squared(a, center)
+    + q * circles.scaled_gap_squared(b, center)
+    + r * circles.scaled_gap_squared(c, center)
   spread_about(a, b, c, p, q, r, center)
   prove sides_of(a, b, c).spread(p, q, r) * (scale * scale) <= whole * mean
   cancel(
@@ -67,22 +74,20 @@ proof fn spread_of_center(sides: Sides, p: Int, q: Int, r: Int, diameter: Int) {
 proof fn fits_if_none_is_required(points: [Point], diameter: Int) {
   claim points.any(point => point.is_required) or fits(points, diameter)
 
-  zero = Integer.from_int(0)
-  origin = Position { x_numerator: zero, y_numerator: zero, denominator: Integer.from_int(1) }
-  prove points.any(point => point.is_required) or is_allowed_center(points, origin, diameter)
+  prove points.any(point => point.is_required) or is_allowed_center(points, origin(), diameter)
 }
 
-proof fn terms_do_not_matter(point: Point, a: Position, b: Position, diameter: Int) {
+proof fn terms_do_not_matter(point: Point, a: Position, b: Center, diameter: Int) {
   require a.is_at(b.x_numerator.value(), b.y_numerator.value(), b.denominator.value())
-  claim is_in_disk(point, a, diameter) == is_in_disk(point, b, diameter)
+  claim is_in_disk(point, a, diameter) == is_in_reach(point, b, diameter)
 
   (under_a, under_b) = (a.denominator.value(), b.denominator.value())
   scaled_alike(
     x_gap(point, a),
     y_gap(point, a),
     under_a,
-    x_gap(point, b),
-    y_gap(point, b),
+    circles.x_gap(point, b),
+    circles.y_gap(point, b),
     under_b,
     diameter,
   )

@@ -80,12 +80,12 @@ proof fn some_group_is_larger(circle: Circle, points: [Point], outlier: Size) {
 }
 
 // The center is in the triangle, and not on the line through a and b.
-spec fn surrounds(a: Point, b: Point, out: Point, center: Position) -> Bool {
+spec fn surrounds(a: Point, b: Point, out: Point, center: Center) -> Bool {
   (turn(a, b, center) > 0 and turn(b, out, center) >= 0 and turn(out, a, center) >= 0)
     or (turn(a, b, center) < 0 and turn(b, out, center) <= 0 and turn(out, a, center) <= 0)
 }
 
-proof fn some_side_surrounds(a: Point, b: Point, c: Point, out: Point, center: Position) {
+proof fn some_side_surrounds(a: Point, b: Point, c: Point, out: Point, center: Center) {
   require is_inside(center, a, b, c)
   claim surrounds(a, b, out, center) or surrounds(b, c, out, center) or surrounds(a, c, out, center)
 
@@ -97,7 +97,7 @@ proof fn some_side_surrounds(a: Point, b: Point, c: Point, out: Point, center: P
 }
 
 // The outlier needs a larger circle with a, b or both, than the one through them about this center.
-spec fn outgrows(a: Point, b: Point, out: Point, center: Position) -> Bool {
+spec fn outgrows(a: Point, b: Point, out: Point, center: Center) -> Bool {
   size = scaled_gap_squared(a, center)
   under = center.denominator.value() * center.denominator.value()
   pair_exceeds(squared_gap(a, out), size, under)
@@ -105,7 +105,7 @@ spec fn outgrows(a: Point, b: Point, out: Point, center: Position) -> Bool {
     or sides_of(a, b, out).exceeds(size, under)
 }
 
-proof fn outgrows_inside(a: Point, b: Point, out: Point, center: Position) {
+proof fn outgrows_inside(a: Point, b: Point, out: Point, center: Center) {
   require surrounds(a, b, out, center)
   require scaled_gap_squared(a, center) == scaled_gap_squared(b, center)
   require scaled_gap_squared(a, center) < scaled_gap_squared(out, center)
@@ -122,7 +122,7 @@ proof fn outgrows_inside(a: Point, b: Point, out: Point, center: Position) {
 }
 
 // Here the center is on a side, so this gives the outlier a very small share.
-proof fn outgrows_halfway(a: Point, b: Point, out: Point, center: Position) {
+proof fn outgrows_halfway(a: Point, b: Point, out: Point, center: Center) {
   require is_halfway(center, a, b), scaled_gap_squared(a, center) < scaled_gap_squared(out, center)
   claim outgrows(a, b, out, center)
 
@@ -135,7 +135,7 @@ proof fn outgrows_by_shares(
   a: Point,
   b: Point,
   out: Point,
-  center: Position,
+  center: Center,
   p: Int,
   q: Int,
   r: Int,
@@ -162,7 +162,7 @@ pub spec fn Sides.spread(self, p: Int, q: Int, r: Int) -> Int {
 }
 
 // A variance is the mean squared distance from any center, less that of the mean itself.
-pub proof fn spread_about(a: Point, b: Point, c: Point, p: Int, q: Int, r: Int, center: Position) {
+pub proof fn spread_about(a: Point, b: Point, c: Point, p: Int, q: Int, r: Int, center: Center) {
   spec x = p * x_gap(a, center) + q * x_gap(b, center) + r * x_gap(c, center)
   spec y = p * y_gap(a, center) + q * y_gap(b, center) + r * y_gap(c, center)
   claim sides_of(a, b, c).spread(p, q, r) * (

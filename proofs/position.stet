@@ -50,8 +50,6 @@ proof fn one_is_coprime() {
   claim are_coprime(0, 0, 1)
 
   prove Mix { p: 0, q: 0, r: 1 }.applied(0, 0, 1) == 1
-
-  unfold are_coprime(0, 0, 1)
 }
 
 proof fn quotients_are_coprime(
@@ -73,7 +71,6 @@ proof fn quotients_are_coprime(
   (q, times) = multiples(old_y, of_x)
   prove (times * p * x + q * y + times * r * under) * common == common
   prove Mix { p: times * p, q, r: times * r }.applied(x, y, under) == 1
-  unfold are_coprime(x, y, under)
 }
 
 // Any other terms for the same place are a multiple of the lowest.
@@ -89,7 +86,6 @@ proof fn lowest_terms_are_least(
   require x * other_under == other_x * under, y * other_under == other_y * under
   claim under <= other_under
 
-  unfold are_coprime(x, y, under)
   prove every mix: Mix {
     if mix.applied(x, y, under) == 1 { under <= other_under }
   } by {

@@ -54,12 +54,23 @@ pub fn best_center(points: [Point], diameter: Length, limits: Limits = Limits {}
   best else panic("some center is allowed")
 }
 
+// Starting over only pays if the turns would take at least this many times their credit.
+const min_overrun = 6
+
 // Turns about the leads that might beat the known total. Returns false if it gave up, which it may
-// do when the turns' credit runs out.
+// do when the turns' credit runs out with most of them still to make.
 fn follow_leads(edit turns: Turns, sites: Sites, known_total: i128?, may_give_up: Bool) -> Bool {
-  for lead in turns.take_leads() {
-    if turns.best_total(known_total) is some(total) and total >= lead.bound { break }
-    if may_give_up and not turns.has_credit() { return false }
+  leads = turns.take_leads()
+  for i, lead in leads {
+    total = turns.best_total(known_total)
+    if not lead.may_beat(total) { break }
+    if may_give_up
+        and not turns.has_credit()
+        and leads.get(i * min_overrun) is some(later)
+        and later.may_beat(total) {
+      return false
+    }
+
     turns.make(lead.site, sites)
   }
 

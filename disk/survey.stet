@@ -32,7 +32,7 @@ pub table Depth | turns_share: F64 {
 }
 
 // Work is counted in sites that are in doubt in a square. The square itself takes this much more.
-const work_per_square = 5
+const work_per_square = 10
 
 // As a share of the first square's size, this is some hundred times any rounding error.
 const relative_margin = 1e-13

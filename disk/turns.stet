@@ -6,6 +6,8 @@ import ./turn { Spot, best_spot }
 // The turn about the site with this index needn't be made once a total of `bound` is known.
 pub data Lead { site: Size, bound: i128 }
 
+pub fn Lead.may_beat(self, total: i128?) -> Bool { @bound > (total else return true) }
+
 // Work is counted in sites that are in doubt in a square. A turn takes about as long as this much.
 const work_per_turn = 25
 const work_per_neighbor = 12

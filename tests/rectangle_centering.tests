@@ -42,6 +42,12 @@ test "it goes to the aim if a gain there makes up for a penalty" {
   expect crop(points, 10, 0) == "(-5, 0) [0, 1, 2] 5"
 }
 
+test "at its aim it may take in a penalty that it had dodged, for a gain somewhere else" {
+  points = [at(7, 2, 2), at(7, 3, -1), at(3, 3)]
+  expect place_rectangle(points, 8, 4).covered == [0]
+  expect crop(points, 8, 4) == "(3, 0) [0, 1, 2] 2"
+}
+
 test "the aim is exact at the ends of an Int's range" {
   (least, most) = (Int.min_value(), Int.max_value())
   best = place_rectangle([at(least, most)], most, 3, centered: true)

@@ -99,8 +99,8 @@ fn nearer_corner(disk: Disk, aim: Position, points: [Point], limits: Limits) -> 
   tolerance = F64(diameter) / F64(fineness)
   size = Integer.from_int(diameter).magnitude.bit_length()
 
-  // This grid has a center in any gap that's 1 / diameter⁵ wide. The thinnest that we know is the
-  // crescent in samples.tests, which is about 1 / radius⁴.
+  // This grid has a center in any gap that's 10⁻⁸ / diameter⁵ wide. The thinnest that we know is
+  // the crescent in samples.tests, which is about 1 / radius⁴.
   finest = Corners(aim, distance(center, aim) - tolerance, diameter, room, 5 * size + 30)
   nearest = try close_in(finest, points, diameter)
 

@@ -52,7 +52,7 @@ type Middle { x: F64, y: F64, total: i128 }
 type Walls { low: F64 = -F64.infinity(), high: F64 = F64.infinity() }
 
 // `to_beat` is the best total so far in any group, and `best` is where it was found, if that was in
-// this one.
+// this one. `work` is what the search has done so far.
 type Search {
   sites: read Sites,
   depth: Depth,
@@ -87,6 +87,7 @@ pub fn survey(sites: Sites, to_beat: i128?, depth: Depth, edit turns: Turns) -> 
 }
 
 // A center is only kept if it covers a site of this group, and so can't reach those of any other.
+// It's returned with the work that it took.
 fn survey_group(
   group: [Size],
   sites: Sites,

@@ -23,6 +23,12 @@ test "the middle is that of the subjects' smallest circle" {
   expect light([at(0, 0), at(8, 0), at(4, 1)], 20) == "(4, 0) [0, 1, 2] 3"
 }
 
+test "the middle of three subjects may be a fraction, which whole numbers round" {
+  points = [at(0, 0), at(7, 0), at(2, 6)]
+  expect light(points, 10) == "(7/2, 13/6) [0, 1, 2] 3"
+  expect light(points, 10, whole) == "(3, 2) [0, 1, 2] 3"
+}
+
 test "a required penalty is a subject, and a tie on whole numbers goes to the lesser" {
   points = [required(-3, 0, -1), at(0, 3, 2)]
   expect light(points, 20) == "(-3/2, 3/2) [0, 1] 1"
@@ -62,6 +68,13 @@ test "it goes to an aim that trades one subject for another" {
   stage = inside(0, 0, 10, 20)
   expect place_disk(points, 10, stage).covered == [0, 1]
   expect light(points, 10, stage) == "(5, 11) [1, 2] 6"
+}
+
+test "at its aim it may take in a penalty that it had dodged, for a gain somewhere else" {
+  points = [at(7, 6, 3), at(0, 1, 3), at(4, 0, -1), at(7, 1)]
+  plain = place_disk(points, 10)
+  expect plain.covered == [0, 1] and plain.total == 6
+  expect light(points, 10) == "(7/2, 7/2) [0, 1, 2, 3] 6"
 }
 
 test "it stops just short of a penalty, on the side that's nearest to the aim" {
@@ -104,6 +117,15 @@ test "it stays if its grid is too coarse for the only gap" {
 fn distance(center: Position, aim: Position) -> F64 {
   ((x, y), (aim_x, aim_y)) = (center.to_floats(), aim.to_floats())
   (x - aim_x).hypot(y - aim_y)
+}
+
+test "it slides along a wall to dodge a penalty" {
+  (points, stage) = ([at(5, 15, 5), at(9, 16, -1)], inside(0, 0, 30, 30))
+  expect light(points, 10, Limits { ..stage, on_whole_numbers: true }) == "(5, 12) [0] 5"
+
+  best = place_disk(points, 10, stage, centered: true)
+  expect best.covered == [0] and best.total == 5
+  expect 2.0 < distance(best.window.center, Position.at(5, 15)) <= 2.00001
 }
 
 test "a wide disk gets to the tip of the thin crescent between a subject and a penalty" {

@@ -16,7 +16,6 @@ import ./closing { close_in }
 import ./columns { Columns }
 import ./corners { Corners }
 import ./room { Block, Range, Room }
-import ./whole_search { halves }
 
 // Except on whole numbers, the grid has at least this many steps to a diameter. No block is split
 // that's this many times smaller than the first.
@@ -168,9 +167,9 @@ fn Search.explore(edit self, whole: Block) {
     Patch { block, doubtful } = patches.pop_front() else return
     @work_left -= work_per_block
     if max(block.across.span(), block.up.span()) <= grain { continue }
-    (first, second) = halves(block) else continue
-    for half in [first, second] {
-      if @visit(half, doubtful) is some(patch) { patches.push_back(patch) }
+    (first, second) = block.split() else continue
+    for piece in [first, second] {
+      if @visit(piece, doubtful) is some(patch) { patches.push_back(patch) }
     }
   }
 }

@@ -59,6 +59,28 @@ pub fn Block.at(x: i128, y: i128) -> Block {
 
 pub fn Block.is_empty(self) -> Bool { @across.is_empty() or @up.is_empty() }
 
+spec fn is_smaller(inner: Block, outer: Block) -> Bool {
+  not inner.is_empty() and size_of(inner) < size_of(outer)
+}
+
+pub spec fn size_of(block: Block) -> Int {
+  block.across.high - block.across.low + block.up.high - block.up.low
+}
+
+// Splits a block across its longer side, unless it has just one center.
+pub fn Block.split(self) -> (Block, Block)? {
+  require not @is_empty()
+  claim if result is some((a, b)) { is_smaller(a, self) and is_smaller(b, self) }
+
+  if @across.span() >= @up.span() {
+    (left, right) = try @across.split()
+    return (Block { ..self, across: left }, Block { ..self, across: right })
+  }
+
+  (lower, upper) = try @up.split()
+  (Block { ..self, up: lower }, Block { ..self, up: upper })
+}
+
 pub fn Range.is_empty(self) -> Bool { @low > @high }
 
 pub fn Range.span(self) -> i128 { @high - @low }
@@ -66,7 +88,7 @@ pub fn Range.span(self) -> i128 { @high - @low }
 pub fn Range.middle(self) -> i128 { @low + @span() / 2 }
 
 // Splits a range in two, unless it has just one number.
-pub fn Range.halves(self) -> (Range, Range)? {
+fn Range.split(self) -> (Range, Range)? {
   if @span() <= 0 { return none }
   (Range { low: @low, high: @middle() }, Range { low: @middle() + 1, high: @high })
 }

@@ -6,7 +6,7 @@
 
 import ../limits { WholeDiameter }
 import ../position { Position }
-import ./room { Block, Range }
+import ./room { Block, Range, size_of }
 import ./sites { Cover, Site, Sites }
 import ./survey { Known }
 
@@ -83,11 +83,11 @@ fn Search.explore(edit self, branch: Branch, edit sites: [Site]) {
     return
   }
 
-  (first, second) = halves(branch.block) else panic("one center leaves nothing in doubt")
+  (first, second) = branch.block.split() else panic("one center leaves nothing in doubt")
   var a = @branch(first, branch.sure, doubtful), b = @branch(second, branch.sure, doubtful)
   if a is some(one) and b is some(other) and other.bound > one.bound { swap(edit a, edit b) }
 
-  // allow(deep-input): each call halves a side of under 2^66, so there are at most 132 levels.
+  // allow(deep-input): each call splits a side of under 2^66, so there are at most 132 levels.
   if a is some(better) { @explore(better, edit doubtful) }
   if b is some(worse) { @explore(worse, edit doubtful) }
 }
@@ -122,28 +122,6 @@ fn Search.try_each_center(edit self, branch: Branch, doubtful: [Site]) {
       }
     }
   }
-}
-
-pub spec fn is_smaller(inner: Block, outer: Block) -> Bool {
-  not inner.is_empty() and size_of(inner) < size_of(outer)
-}
-
-pub spec fn size_of(block: Block) -> Int {
-  block.across.high - block.across.low + block.up.high - block.up.low
-}
-
-// Splits a block across its longer side, unless it has just one center.
-pub fn halves(block: Block) -> (Block, Block)? {
-  require not block.is_empty()
-  claim if result is some((a, b)) { is_smaller(a, block) and is_smaller(b, block) }
-
-  if block.across.span() >= block.up.span() {
-    (left, right) = try block.across.halves()
-    return (Block { ..block, across: left }, Block { ..block, across: right })
-  }
-
-  (lower, upper) = try block.up.halves()
-  (Block { ..block, up: lower }, Block { ..block, up: upper })
 }
 
 // Returns a branch inside one with these sure and doubtful sites, or none if it misses a required

@@ -57,14 +57,8 @@ pub fn nearer_center(
   (x, y) = on_grid(aim, scale)
   (start_x, start_y) = on_grid(disk.center, scale)
   (gap_x, gap_y) = ((start_x - x).abs(), (start_y - y).abs())
-  var block = Block { across: around(x, gap_x + gap_y), up: around(y, gap_x + gap_y) }
-  if limits.bounds is some(bounds) {
-    room = Room(bounds, disk.diameter)
-    block = Block {
-      across: kept_in(block.across, room.across, scale),
-      up: kept_in(block.up, room.up, scale),
-    }
-  }
+  room = limits.bounds.map(bounds => Room(bounds, disk.diameter).on_grid(scale))
+  block = Block.around(x, y, gap_x + gap_y, room)
 
   marks = marked(subjects, scale, true) + marked(penalties, scale, false)
   work_left = base_work + work_per_point * marks.size
@@ -139,18 +133,6 @@ fn on_grid(position: Position, scale: Int) -> (i128, i128) {
 
 fn steps_in(numerator: Integer, denominator: Integer, scale: Int) -> i128 {
   quotient(numerator.mul_int(scale), denominator).to_i128() else panic("a center is near a point")
-}
-
-fn around(middle: i128, reach: i128) -> Range {
-  Range { low: middle - reach, high: middle + reach }
-}
-
-// The room is in halves.
-fn kept_in(steps: Range, room: Range, scale: Int) -> Range {
-  Range {
-    low: max(steps.low, (room.low * scale + 1).floor_div(2)),
-    high: min(steps.high, (room.high * scale).floor_div(2)),
-  }
 }
 
 fn marked(points: [Point], scale: Int, is_subject: Bool) -> List<Mark> {

@@ -94,9 +94,11 @@ fn nearest_along(
     nearest = quotient(nearest.add(denominator).sub_int(1), twice).mul(twice)
   }
 
-  Range { low, high } = range else return nearest
-  least = denominator.mul(Integer.from_i128(if is_whole { low + low.floor_mod(2) } else { low }))
-  most = denominator.mul(Integer.from_i128(if is_whole { high - high.floor_mod(2) } else { high }))
+  halves = range else return nearest
+  wholes = halves.on_grid(1)
+  (low, high) = if is_whole { (2 * wholes.low, 2 * wholes.high) } else { (halves.low, halves.high) }
+  least = denominator.mul(Integer.from_i128(low))
+  most = denominator.mul(Integer.from_i128(high))
   if nearest.compare(least) < 0 {
     least
   } else if nearest.compare(most) > 0 {

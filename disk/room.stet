@@ -12,7 +12,7 @@ pub data Range { low: i128, high: i128 }
 // It may be as little as a line or a single spot.
 pub data Room { across: Range, up: Range }
 
-// Centers on whole numbers, which are counted as they are and not in halves.
+// Centers on a grid, such as the whole numbers. They're counted in its steps, and not in halves.
 pub data Block { across: Range, up: Range }
 
 pub fn Room.new(bounds: Bounds, diameter: Length) -> Room {
@@ -25,7 +25,6 @@ pub fn Room.new(bounds: Bounds, diameter: Length) -> Room {
   }
 }
 
-// Whether a disk obeys the limits, if its center is in its lowest terms.
 pub fn obeys(disk: Disk, limits: Limits) -> Bool {
   claim if result { limits.allow_center(disk.center, disk.diameter) }
 
@@ -47,14 +46,28 @@ fn Range.has(self, numerator: Integer, denominator: Integer) -> Bool {
     and halves.compare(denominator.mul(Integer.from_i128(@high))) <= 0
 }
 
-pub fn Room.whole_centers(self) -> Block { Block { across: @across.wholes(), up: @up.wholes() } }
-
-fn Range.wholes(self) -> Range {
-  Range { low: (@low + 1).floor_div(2), high: @high.floor_div(2) }
+// Returns the room's centers on a grid that has this many steps to a unit.
+pub fn Room.on_grid(self, scale: Int) -> Block {
+  Block { across: @across.on_grid(scale), up: @up.on_grid(scale) }
 }
+
+// Rounds a range of halves in to the steps of such a grid.
+pub fn Range.on_grid(self, scale: Int) -> Range {
+  Range { low: (@low * scale + 1).floor_div(2), high: (@high * scale).floor_div(2) }
+}
+
+pub fn Room.whole_centers(self) -> Block { @on_grid(1) }
 
 pub fn Block.at(x: i128, y: i128) -> Block {
   Block { across: Range { low: x, high: x }, up: Range { low: y, high: y } }
+}
+
+// Returns the centers within reach of (x, y) along both axes, less any that are outside `allowed`.
+pub fn Block.around(x: i128, y: i128, reach: i128, allowed: Block?) -> Block {
+  across = Range { low: x - reach, high: x + reach }
+  up = Range { low: y - reach, high: y + reach }
+  inside = allowed else return Block { across, up }
+  Block { across: across.shared_with(inside.across), up: up.shared_with(inside.up) }
 }
 
 pub fn Block.is_empty(self) -> Bool { @across.is_empty() or @up.is_empty() }
@@ -95,5 +108,9 @@ fn Range.split(self) -> (Range, Range)? {
 
 // Returns the part of the range that's within reach of a number.
 pub fn Range.near(self, number: Int, reach: Int) -> Range {
-  Range { low: max(@low, i128(number) - reach), high: min(@high, i128(number) + reach) }
+  @shared_with(Range { low: i128(number) - reach, high: i128(number) + reach })
+}
+
+fn Range.shared_with(self, other: Range) -> Range {
+  Range { low: max(@low, other.low), high: min(@high, other.high) }
 }

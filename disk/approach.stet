@@ -15,6 +15,7 @@ import ../window { Disk, Point }
 import ./closing { close_in }
 import ./columns { Columns }
 import ./corners { Corners }
+import ./distances { distance }
 import ./room { Block, Range, Room }
 
 // Except on whole numbers, the grid has at least this many steps to a diameter. No block is split
@@ -104,14 +105,6 @@ fn nearer_corner(disk: Disk, aim: Position, points: [Point], limits: Limits) -> 
   }
 
   nearest
-}
-
-fn distance(a: Position, b: Position) -> F64 {
-  under = a.denominator.mul(b.denominator)
-  x = a.x_numerator.mul(b.denominator).sub(b.x_numerator.mul(a.denominator))
-  y = a.y_numerator.mul(b.denominator).sub(b.y_numerator.mul(a.denominator))
-  (across, up) = Position(x, y, under).to_floats()
-  across.hypot(up)
 }
 
 // It's even, so that the edges of the room are on the grid.

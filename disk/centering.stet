@@ -3,13 +3,14 @@
 part proofs/centering
 
 import big { Integer }
-import ../centering { dodged_penalties, is_no_farther, scaled_gap, subjects_of }
+import ../centering { dodged_penalties, is_no_farther, subjects_of }
 import ../limits { Limits }
 import ../position { Position, quotient }
 import ../window {
   Disk, Length, Placement, Point, adds_up, is_allowed_center, is_in_disk, weight_in_disk,
 }
 import ./approach { nearer_center }
+import ./distances { comes_as_near }
 import ./limited_fit { has_room }
 import ./middle { middle_of }
 import ./room { Range, Room }
@@ -106,21 +107,4 @@ fn nearest_along(
   } else {
     nearest
   }
-}
-
-fn comes_as_near(center: Position, other: Position, aim: Position) -> Bool {
-  claim result == is_no_farther(center, other, aim)
-
-  to_center = scaled_distance(center, aim).mul(other.denominator.mul(other.denominator))
-  to_other = scaled_distance(other, aim).mul(center.denominator.mul(center.denominator))
-  to_center.compare(to_other) <= 0
-}
-
-// Returns the square of the distance, times the squares of both denominators.
-fn scaled_distance(a: Position, b: Position) -> Integer {
-  claim result.value() == scaled_gap(a, b)
-
-  x = a.x_numerator.mul(b.denominator).sub(b.x_numerator.mul(a.denominator))
-  y = a.y_numerator.mul(b.denominator).sub(b.y_numerator.mul(a.denominator))
-  x.mul(x).add(y.mul(y))
 }

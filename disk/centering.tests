@@ -5,6 +5,7 @@ import catchment { Bounds, place_disk }
 import random
 import ../tests/disk_model
 import ../tests/samples { at }
+import ./distances { scaled_distance }
 import ./limited_fit
 
 // Returns a few gains, and penalties that are right beside one, amid them, or anywhere in reach.

@@ -5,9 +5,10 @@
 
 import ../limits { WholeDiameter }
 import ../position { Position }
-import ../window { Point }
-import ./closing { Candidates }
-import ./room { Block, Range }
+import ../window { Disk, Point }
+import ./closing { Candidates, close_in }
+import ./distances { scaled_distance }
+import ./room { Block, Range, Room, rounded_to_grid }
 
 // All places here are offsets from the aim.
 type Ray { x: i32, y: i32, step: i8 }
@@ -18,15 +19,19 @@ type Mark { x: Int, y: Int, is_required: Bool }
 // are less than `within` from the aim are kept.
 type Rules { reach: Int, within: Int, rows: Range, heeded: List<Mark> = [] }
 
-pub type Columns { aim: (i128, i128), rules: Rules, rays: List<Ray>, closest: Ray? }
+type Columns { aim: (i128, i128), rules: Rules, rays: List<Ray>, closest: Ray? }
+
+// Returns the nearest whole center at which the disk covers the required points and no others, if
+// that's nearer than the disk's own. That one and the aim have to be whole, and in the room.
+pub fn nearer_whole_center(disk: Disk, aim: Position, points: [Point], room: Room?) -> Position? {
+  (x, y) = rounded_to_grid(aim, 1)
+  within = scaled_distance(disk.center, aim).to_int() else panic("a disk is near its aim")
+  block = Block.around(x, y, within.isqrt(), room.map(inside => inside.whole_centers()))
+  close_in(Columns((x, y), within, disk.diameter, block), points, disk.diameter)
+}
 
 // The aim has to be in the block of allowed centers, and `within` is the square of a distance.
-pub fn Columns.new(
-  aim: (i128, i128),
-  within: Int,
-  diameter: WholeDiameter,
-  block: Block,
-) -> Columns {
+fn Columns.new(aim: (i128, i128), within: Int, diameter: WholeDiameter, block: Block) -> Columns {
   var rays = List<Ray>()
   for x in Int(block.across.low - aim.0)..=Int(block.across.high - aim.0) {
     if x * x >= within { continue }
@@ -39,7 +44,7 @@ pub fn Columns.new(
   Columns { aim, rules, rays, closest }
 }
 
-pub Columns is Candidates {
+Columns is Candidates {
   fn nearest(self) -> Position? {
     ray = try @closest
     Position.at(@aim.0 + ray.x, @aim.1 + ray.y)

@@ -1,8 +1,6 @@
 import random
 import ../limits { Bounds, Limits }
 import ../tests/disk_model
-import ./closing { close_in }
-import ./room { Room }
 
 // Centering only needs the columns when its grid search runs out of work, so this calls them alone.
 test "the columns close in on the nearest whole center, if there is one" (seed: u64) {

@@ -7,12 +7,21 @@
 
 import big { Integer }
 import ../position { Position, quotient }
-import ../window { Length, Point }
-import ./closing { Candidates }
+import ../window { Disk, Length, Point }
+import ./closing { Candidates, close_in }
+import ./distances { distance }
 import ./room { Range, Room }
 
 // Rounding moves a place by less than 2 steps.
 const clearance = 4
+
+// A corner has to be nearer by the diameter over this, which is README.md's millionth.
+const tolerances_per_diameter = 1 << 20
+
+// The coarse grids have up to 2^30 and 2^60 steps to a diameter. On the first, the clearance is
+// still far less than the tolerance. The second fits thinner gaps, and is about the finest on which
+// `Disk.covers` can do without big integers.
+const coarse_bits_per_diameter = [30, 60]
 
 // A place on the grid, in steps.
 type Place { x: Integer, y: Integer }
@@ -20,7 +29,7 @@ type Place { x: Integer, y: Integer }
 type Corner { place: Place, distance: F64 }
 
 // A unit has 2^bits steps. Only corners that are less than `within` units from the aim are kept.
-pub type Corners {
+type Corners {
   diameter: Length,
   room: Room?,
   bits: Bits,
@@ -31,15 +40,31 @@ pub type Corners {
 }
 
 // The grid has the halves, and so the walls.
-pub type Bits = Int where 1 <= it <= 500
+type Bits = Int where 1 <= it <= 500
 
-pub fn Corners.new(
-  aim: Position,
-  within: F64,
-  diameter: Length,
-  room: Room?,
-  bits: Bits,
-) -> Corners {
+// Returns none unless it finds a center that's nearer than the disk's own by about a millionth of
+// its diameter. There the disk covers the required points and no others.
+pub fn nearer_corner(disk: Disk, aim: Position, points: [Point], room: Room?) -> Position? {
+  Disk { center, diameter } = disk
+  tolerance = F64(diameter) / F64(tolerances_per_diameter)
+  diameter_bits = diameter.bit_width()
+
+  // This grid has a center in any gap that's 10⁻⁸ / diameter⁵ wide. The thinnest that we know is
+  // the crescent in samples.tests, which is about 1 / radius⁴.
+  finest = Corners(aim, distance(center, aim) - tolerance, diameter, room, 5 * diameter_bits + 30)
+  nearest = try close_in(finest, points, diameter)
+
+  // A coarser one often comes about as near, with a simpler fraction.
+  within = distance(nearest, aim) + tolerance / 2.0
+  for bits in coarse_bits_per_diameter {
+    coarse = Corners(aim, within, diameter, room, max(bits - diameter_bits, 1))
+    if close_in(coarse, points, diameter) is some(simpler) { return simpler }
+  }
+
+  nearest
+}
+
+fn Corners.new(aim: Position, within: F64, diameter: Length, room: Room?, bits: Bits) -> Corners {
   place = Place {
     x: quotient(aim.x_numerator.shl(bits), aim.denominator),
     y: quotient(aim.y_numerator.shl(bits), aim.denominator),
@@ -50,7 +75,7 @@ pub fn Corners.new(
   corners
 }
 
-pub Corners is Candidates {
+Corners is Candidates {
   fn nearest(self) -> Position? {
     Place { x, y } = (try @all.min_by(corner => corner.distance)).place
     Position(x, y, @in_steps(1))
@@ -72,9 +97,9 @@ fn Corners.add(edit self, near: Place) {
     none => near
   }
 
-  distance = @in_units(place.x.sub(@aim.x)).hypot(@in_units(place.y.sub(@aim.y)))
-  if distance < @within and @heeded.all(point => @suits(place, point)) {
-    @all.push(Corner { place, distance })
+  to_aim = @in_units(place.x.sub(@aim.x)).hypot(@in_units(place.y.sub(@aim.y)))
+  if to_aim < @within and @heeded.all(point => @suits(place, point)) {
+    @all.push(Corner { place, distance: to_aim })
   }
 }
 

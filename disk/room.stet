@@ -3,7 +3,7 @@
 
 import big { Integer }
 import ../limits { Bounds, Limits }
-import ../position { Position }
+import ../position { Position, quotient }
 import ../window { Disk, Length }
 
 // The numbers low..=high.
@@ -51,12 +51,24 @@ pub fn Room.on_grid(self, scale: Int) -> Block {
   Block { across: @across.on_grid(scale), up: @up.on_grid(scale) }
 }
 
-// Rounds a range of halves in to the steps of such a grid.
+pub fn Room.whole_centers(self) -> Block { @on_grid(1) }
+
+// Rounds a range of halves in to the steps of a grid.
 pub fn Range.on_grid(self, scale: Int) -> Range {
   Range { low: (@low * scale + 1).floor_div(2), high: (@high * scale).floor_div(2) }
 }
 
-pub fn Room.whole_centers(self) -> Block { @on_grid(1) }
+// Returns a center's x and y in the steps of a grid, rounded down.
+pub fn rounded_to_grid(center: Position, scale: Int) -> (i128, i128) {
+  (
+    steps_in(center.x_numerator, center.denominator, scale),
+    steps_in(center.y_numerator, center.denominator, scale),
+  )
+}
+
+fn steps_in(numerator: Integer, denominator: Integer, scale: Int) -> i128 {
+  quotient(numerator.mul_int(scale), denominator).to_i128() else panic("a center is near a point")
+}
 
 pub fn Block.at(x: i128, y: i128) -> Block {
   Block { across: Range { low: x, high: x }, up: Range { low: y, high: y } }

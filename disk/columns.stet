@@ -13,11 +13,11 @@ import ./room { Block, Range, Room, rounded_to_grid }
 // All places here are offsets from the aim.
 type Ray { x: i32, y: i32, step: i8 }
 
-type Mark { x: Int, y: Int, is_required: Bool }
+type HeededPoint { x: Int, y: Int, is_required: Bool }
 
 // These are squares of distances: `reach` is the greatest that the disk covers, and only rays that
 // are less than `within` from the aim are kept.
-type Rules { reach: Int, within: Int, rows: Range, heeded: List<Mark> = [] }
+type Rules { reach: Int, within: Int, rows: Range, heeded: List<HeededPoint> = [] }
 
 type Columns { aim: (i128, i128), rules: Rules, rays: List<Ray>, closest: Ray? }
 
@@ -51,20 +51,20 @@ Columns is Candidates {
   }
 
   fn heed(edit self, point: Point) {
-    mark = Mark {
+    heeded = HeededPoint {
       x: Int(point.x - @aim.0),
       y: Int(point.y - @aim.1),
       is_required: point.is_required,
     }
 
-    @rules.heeded.push(mark)
+    @rules.heeded.push(heeded)
     @closest = none
 
     // There can be two million rays, so this does everything in one pass.
     var count = 0, least = @rules.within
     for i in 0..@rays.size {
       var ray = copy @rays[i]
-      if not @rules.suits(ray.x, ray.y, mark) { ray = @rules.moved_on(ray) else continue }
+      if not @rules.suits(ray.x, ray.y, heeded) { ray = @rules.moved_on(ray) else continue }
       @rays[count] = ray
       count += 1
 
@@ -82,12 +82,12 @@ fn Rules.moved_on(self, ray: Ray) -> Ray? {
 
   // A point moves a ray just once, into its circle or out of it.
   for _ in 0..=@heeded.size {
-    mark = @heeded.last_where(mark => not @suits(ray.x, y, mark))
+    point = @heeded.last_where(point => not @suits(ray.x, y, point))
       else return Ray { ..ray, y: i32(y) }
-    slack = @reach - length_squared(ray.x - mark.x, 0)
+    slack = @reach - length_squared(ray.x - point.x, 0)
     if slack < 0 { return none }
 
-    next = mark.y + ray.step * if mark.is_required { -slack.isqrt() } else { slack.isqrt() + 1 }
+    next = point.y + ray.step * if point.is_required { -slack.isqrt() } else { slack.isqrt() + 1 }
     if (next - y) * ray.step < 0 { return none }
     y = next
     if y < @rows.low or y > @rows.high or length_squared(ray.x, y) >= @within { return none }
@@ -96,8 +96,8 @@ fn Rules.moved_on(self, ray: Ray) -> Ray? {
   none
 }
 
-fn Rules.suits(self, x: Int, y: Int, mark: Mark) -> Bool {
-  (length_squared(x - mark.x, y - mark.y) <= @reach) == mark.is_required
+fn Rules.suits(self, x: Int, y: Int, point: HeededPoint) -> Bool {
+  (length_squared(x - point.x, y - point.y) <= @reach) == point.is_required
 }
 
 fn length_squared(x: Int, y: Int) -> Int { x * x + y * y }

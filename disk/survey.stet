@@ -52,8 +52,8 @@ type Middle { x: F64, y: F64, total: i128 }
 type Walls { low: F64 = -F64.infinity(), high: F64 = F64.infinity() }
 
 // `to_beat` is the best total so far in any group, and `best` is where it was found, if that was in
-// this one. `work` is what the search has done so far.
-type Search {
+// this one. `work` is what the survey has done so far.
+type Survey {
   sites: read Sites,
   depth: Depth,
   radius: F64,
@@ -104,7 +104,7 @@ fn survey_group(
 
   // A power of two keeps the middle of every square exact, and whole while that's possible.
   half = F64(power_of_two_from(max(reach_x, reach_y) + sites.diameter.ceil_div(2)))
-  var search = Search {
+  var surveying = Survey {
     sites,
     depth,
     radius: F64(sites.diameter) / 2.0,
@@ -114,17 +114,20 @@ fn survey_group(
   }
 
   if sites.room is some(room) {
-    search.across = Walls.of(room.across, origin_x)
-    search.up = Walls.of(room.up, origin_y)
+    surveying.across = Walls.of(room.across, origin_x)
+    surveying.up = Walls.of(room.up, origin_y)
   }
 
-  if search.square(0.0, 0.0, half, Sum {}, marks) is some(whole) {
-    search.explore(whole, edit marks, max_splits, edit turns)
+  if surveying.square(0.0, 0.0, half, Sum {}, marks) is some(whole) {
+    surveying.explore(whole, edit marks, max_splits, edit turns)
   }
 
-  known =
-    search.best.map(best => Known { center: best.position(origin_x, origin_y), total: best.total })
-  (known, search.work)
+  known = surveying.best.map(best => Known {
+    center: best.position(origin_x, origin_y),
+    total: best.total,
+  })
+
+  (known, surveying.work)
 }
 
 fn Walls.of(halves: Range, origin: i128) -> Walls {
@@ -134,7 +137,7 @@ fn Walls.of(halves: Range, origin: i128) -> Walls {
 fn Walls.has(self, offset: F64, leeway: F64) -> Bool { @low - leeway <= offset <= @high + leeway }
 
 // Whether a center is within the leeway of the room, or if that's negative, that far inside it.
-fn Search.is_in_room(self, x: F64, y: F64, leeway: F64) -> Bool {
+fn Survey.is_in_room(self, x: F64, y: F64, leeway: F64) -> Bool {
   @across.has(x, leeway) and @up.has(y, leeway)
 }
 
@@ -155,7 +158,7 @@ fn power_of_two_from(number: i128) -> i128 {
 
 // The marks are those that were in doubt in the outer square. Every square works in the front of
 // that same list, so that a crowd isn't held once more for each split.
-fn Search.explore(
+fn Survey.explore(
   edit self,
   square: Square,
   edit marks: [Mark],
@@ -219,7 +222,7 @@ fn next_pivot(doubtful: [Mark], favorite: Size?, turns: Turns) -> Size? {
 }
 
 // Returns how many of the marks are in doubt in the square.
-fn Search.move_doubtful_to_front(self, square: Square, edit marks: [Mark]) -> Size {
+fn Survey.move_doubtful_to_front(self, square: Square, edit marks: [Mark]) -> Size {
   var count = 0
   for i in 0..marks.size {
     (_, is_in_doubt) = @reach(marks[i], square.x, square.y, square.half)
@@ -230,19 +233,19 @@ fn Search.move_doubtful_to_front(self, square: Square, edit marks: [Mark]) -> Si
   count
 }
 
-fn Search.is_beaten(self, bound: i128) -> Bool { @to_beat is some(total) and total >= bound }
+fn Survey.is_beaten(self, bound: i128) -> Bool { @to_beat is some(total) and total >= bound }
 
 // The number of squares in which a site is in doubt can double with each split. A square is small
 // if following a site all around its circle would cost as much as its turn, which visits every site
 // nearby. That overstates the cost when little of the circle is near the best center.
-fn Search.is_small(self, square: Square, doubtful_count: Size) -> Bool {
+fn Survey.is_small(self, square: Square, doubtful_count: Size) -> Bool {
   nearby = F64(square.sure.count + doubtful_count)
   square.half * nearby * 4.0 <= @radius
 }
 
 // Returns a square inside one with these sure and doubtful sites, or none if it misses the room or
 // a required site.
-fn Search.square(self, x: F64, y: F64, half: F64, outer: Sum, marks: [Mark]) -> Square? {
+fn Survey.square(self, x: F64, y: F64, half: F64, outer: Sum, marks: [Mark]) -> Square? {
   if not @is_in_room(x, y, half + @margin) { return none }
   var sure = copy outer, hoped_for = Sum {}
 
@@ -258,7 +261,7 @@ fn Search.square(self, x: F64, y: F64, half: F64, outer: Sum, marks: [Mark]) -> 
 }
 
 // Keeps the square's middle if it's surely allowed, and surely better than the best so far.
-fn Search.try_middle(edit self, square: Square, doubtful: [Mark]) {
+fn Survey.try_middle(edit self, square: Square, doubtful: [Mark]) {
   if not @is_in_room(square.x, square.y, -@margin) { return }
   var at_worst = copy square.sure
   for mark in doubtful {
@@ -277,7 +280,7 @@ fn Search.try_middle(edit self, square: Square, doubtful: [Mark]) {
 
 // Returns whether the centers within `half` of (x, y) surely cover the site, and whether it's in
 // doubt.
-fn Search.reach(self, mark: Mark, x: F64, y: F64, half: F64) -> (Bool, Bool) {
+fn Survey.reach(self, mark: Mark, x: F64, y: F64, half: F64) -> (Bool, Bool) {
   leeway = half + @margin
   gap_x = (mark.x - x).abs()
   gap_y = (mark.y - y).abs()
@@ -286,7 +289,7 @@ fn Search.reach(self, mark: Mark, x: F64, y: F64, half: F64) -> (Bool, Bool) {
   (by_all, by_some & (not by_all))
 }
 
-fn Search.is_in_radius(self, x: F64, y: F64) -> Bool { x * x + y * y <= @radius * @radius }
+fn Survey.is_in_radius(self, x: F64, y: F64) -> Bool { x * x + y * y <= @radius * @radius }
 
 fn Sum.add_if(edit self, is_counted: Bool, mark: Mark) {
   @total += mark.weight & -i128(Int(is_counted))

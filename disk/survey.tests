@@ -1,10 +1,10 @@
 import random
 import ../window { Disk, Point }
 
-// A search whose first square has this half.
-fn search_for(sites: Sites, half: i128) -> Search {
+// A survey whose first square has this half.
+fn survey_for(sites: Sites, half: i128) -> Survey {
   margin = F64(half) * relative_margin
-  Search {
+  Survey {
     sites,
     depth: :rough,
     radius: F64(sites.diameter) / 2.0,
@@ -35,7 +35,7 @@ test "a site is only called covered or missed if it exactly is" (seed: u64) {
   diameter = 1 + rng.below(1 << (1 + rng.below(61)))
   first_half = power_of_two_from(i128(diameter) << rng.below(3))
   sites = Sites([], diameter)
-  search = search_for(sites, first_half)
+  surveying = survey_for(sites, first_half)
 
   // The square is in the first quadrant, and the site is above it and to its right.
   half = F64(first_half) * 0.5.powi(3 + rng.below(max_splits - 2))
@@ -46,12 +46,12 @@ test "a site is only called covered or missed if it exactly is" (seed: u64) {
     for _ in 0..20 {
       angle = rng.float() * 1.5
       point = Point {
-        x: nudged(edit rng, corner.x + search.radius * angle.cos()),
-        y: nudged(edit rng, corner.y + search.radius * angle.sin()),
+        x: nudged(edit rng, corner.x + surveying.radius * angle.cos()),
+        y: nudged(edit rng, corner.y + surveying.radius * angle.sin()),
       }
 
       mark = Mark { x: F64(point.x), y: F64(point.y), weight: 1, is_required: false, site: 0 }
-      (is_covered, is_in_doubt) = search.reach(mark, x, y, half)
+      (is_covered, is_in_doubt) = surveying.reach(mark, x, y, half)
       expect is_in_doubt or is_covered == disk.covers(point)
     }
   }

@@ -16,7 +16,7 @@ type Branch { block: Block, sure: Cover, bound: i128 }
 
 // A center that's k columns from a site covers it from up to `reaches[k]` rows away. Every center
 // in the `best` block has its bound as the total.
-type Search {
+type WholeSearch {
   diameter: WholeDiameter,
   reaches: List<Int>,
   required_count: Int,
@@ -34,7 +34,13 @@ pub fn best_whole_center(sites: Sites, small: Size = small_side) -> Known? {
 
   diameter: WholeDiameter = sites.diameter
   reaches = List.filled_by(diameter / 2 + 1, gap => (diameter * diameter / 4 - gap * gap).isqrt())
-  var search = Search { diameter, reaches, required_count: sites.required_count, small_side: small }
+  var search = WholeSearch {
+    diameter,
+    reaches,
+    required_count: sites.required_count,
+    small_side: small,
+  }
+
   var doubtful = copy sites.all
   search.explore(try search.branch(block, Cover {}, doubtful), edit doubtful)
 
@@ -58,7 +64,7 @@ fn range_around(numbers: [Int], reach: Int) -> Range {
 
 // The sites are those that were in doubt in the outer block. Every block works in the front of that
 // same list, so that a crowd isn't held once more for each split.
-fn Search.explore(edit self, branch: Branch, edit sites: [Site]) {
+fn WholeSearch.explore(edit self, branch: Branch, edit sites: [Site]) {
   require not branch.block.is_empty()
   claim terminates
   decreases size_of(branch.block)
@@ -92,10 +98,10 @@ fn Search.explore(edit self, branch: Branch, edit sites: [Site]) {
   if b is some(worse) { @explore(worse, edit doubtful) }
 }
 
-fn Search.is_beaten(self, bound: i128) -> Bool { @best is some(best) and best.bound >= bound }
+fn WholeSearch.is_beaten(self, bound: i128) -> Bool { @best is some(best) and best.bound >= bound }
 
 // A site is covered from a run of each column's centers, so it changes the total at just two rows.
-fn Search.try_each_center(edit self, branch: Branch, doubtful: [Site]) {
+fn WholeSearch.try_each_center(edit self, branch: Branch, doubtful: [Site]) {
   Block { across, up } = branch.block
   (width, height) = (Int(across.span()) + 1, Int(up.span()) + 1)
   radius = @diameter / 2
@@ -126,7 +132,7 @@ fn Search.try_each_center(edit self, branch: Branch, doubtful: [Site]) {
 
 // Returns a branch inside one with these sure and doubtful sites, or none if it misses a required
 // site.
-fn Search.branch(self, block: Block, outer: Cover, sites: [Site]) -> Branch? {
+fn WholeSearch.branch(self, block: Block, outer: Cover, sites: [Site]) -> Branch? {
   claim if result is some(inner) { inner.block == block }
 
   var sure = copy outer, hoped_for = Cover {}
@@ -143,7 +149,7 @@ fn Search.branch(self, block: Block, outer: Cover, sites: [Site]) -> Branch? {
 }
 
 // Returns whether all of the block's centers cover the site, and whether just some do.
-fn Search.reach(self, site: Site, block: Block) -> (Bool, Bool) {
+fn WholeSearch.reach(self, site: Site, block: Block) -> (Bool, Bool) {
   (near_x, far_x) = @gaps(site.x, block.across)
   (near_y, far_y) = @gaps(site.y, block.up)
   limit = @diameter * @diameter / 4
@@ -154,7 +160,7 @@ fn Search.reach(self, site: Site, block: Block) -> (Bool, Bool) {
 
 // Returns how far a number is from the nearest and the farthest in a range. Any gap that's beyond
 // the disk's reach counts as just over its diameter, so that it can be squared.
-fn Search.gaps(self, number: Int, range: Range) -> (Int, Int) {
+fn WholeSearch.gaps(self, number: Int, range: Range) -> (Int, Int) {
   beyond = i128(@diameter) + 1
   to_low = Int((range.low - number).clamp(-beyond, beyond))
   to_high = Int((range.high - number).clamp(-beyond, beyond))

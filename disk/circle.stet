@@ -7,24 +7,24 @@ import ../position { Position }
 import ../window { Point, square_is_limited }
 
 // The smallest circle around one, two or three points, which are all on its border.
-pub data Circle { support: List<Size>, center: Center }
+pub data Circle { support: List<Size>, center: RawPosition }
 
-// Unlike a position, this needn't be in its lowest terms. The proofs rely on its denominator.
-pub data Center { x_numerator: Integer, y_numerator: Integer, denominator: Integer }
+// Unlike a `Position`, this needn't be in its lowest terms. The proofs rely on its denominator.
+pub data RawPosition { x_numerator: Integer, y_numerator: Integer, denominator: Integer }
   where denominator.sign() > 0
 
-pub fn Center.of(position: Position) -> Center {
+pub fn RawPosition.of(position: Position) -> RawPosition {
   Position { x_numerator, y_numerator, denominator } = position
-  Center { x_numerator, y_numerator, denominator }
+  RawPosition { x_numerator, y_numerator, denominator }
 }
 
-pub fn Center.position(self) -> Position { Position(@x_numerator, @y_numerator, @denominator) }
+pub fn RawPosition.reduced(self) -> Position { Position(@x_numerator, @y_numerator, @denominator) }
 
 pub fn Circle.at_point(points: [Point], a: Size) -> Circle {
   require a < points.size
   claim result.support == [a] and result.is_smallest(points) and result.size(points) == 0
 
-  center = Center {
+  center = RawPosition {
     x_numerator: Integer.from_int(points[a].x),
     y_numerator: Integer.from_int(points[a].y),
     denominator: Integer.from_int(1),
@@ -38,7 +38,7 @@ fn Circle.around_pair(points: [Point], a: Size, b: Size) -> Circle {
   claim result.support == [a, b] and result.is_smallest(points)
   claim result.size(points) == squared_gap(points[a], points[b]) and result.scale() == 2
 
-  center = Center {
+  center = RawPosition {
     x_numerator: Integer.from_i128(i128(points[a].x) + points[b].x),
     y_numerator: Integer.from_i128(i128(points[a].y) + points[b].y),
     denominator: Integer.from_int(2),
@@ -60,7 +60,7 @@ fn Circle.around_triangle(points: [Point], a: Size, b: Size, c: Size) -> Circle?
   }
 
   (p, q, r) = try acute_shares(points[a], points[b], points[c])
-  center = Center {
+  center = RawPosition {
     x_numerator: p.mul_int(points[a].x).add(q.mul_int(points[b].x)).add(r.mul_int(points[c].x)),
     y_numerator: p.mul_int(points[a].y).add(q.mul_int(points[b].y)).add(r.mul_int(points[c].y)),
     denominator: p.add(q).add(r),
@@ -74,7 +74,7 @@ fn Circle.around_triangle(points: [Point], a: Size, b: Size, c: Size) -> Circle?
 // of the smallest circles around the outlier and one or two of the others.
 pub fn Circle.grown(self, points: [Point], outlier: Size) -> Circle {
   proved require @is_smallest(points), outlier < points.size
-  proved require scaled_gap_squared(points[outlier], @center) > @size(points)
+  proved require raw_gap_squared(points[outlier], @center) > @size(points)
   claim result.is_smallest(points) and result.rank(points) > @rank(points)
   claim every i in result.support { i == outlier or @support.has(i) }
   claim every diameter: i128 {
@@ -118,8 +118,8 @@ fn larger(a: Circle, b: Circle, points: [Point]) -> Circle {
 
   proof larger_ranks_higher(b, a, points)
   (scale_a, scale_b) = (a.center.denominator, b.center.denominator)
-  size_a = scaled_distance_squared(points[a.support[0]], a.center).mul(scale_b.mul(scale_b))
-  size_b = scaled_distance_squared(points[b.support[0]], b.center).mul(scale_a.mul(scale_a))
+  size_a = raw_distance_squared(points[a.support[0]], a.center).mul(scale_b.mul(scale_b))
+  size_b = raw_distance_squared(points[b.support[0]], b.center).mul(scale_a.mul(scale_a))
   if size_a.compare(size_b) > 0 { a } else { b }
 }
 
@@ -151,8 +151,8 @@ pub fn distance_squared(a: Point, b: Point) -> Integer {
 }
 
 // Returns the square of the distance times the square of the center's denominator.
-pub fn scaled_distance_squared(point: Point, from: Center) -> Integer {
-  claim result.value() == scaled_gap_squared(point, from)
+pub fn raw_distance_squared(point: Point, from: RawPosition) -> Integer {
+  claim result.value() == raw_gap_squared(point, from)
 
   x = from.denominator.mul_int(point.x).sub(from.x_numerator)
   y = from.denominator.mul_int(point.y).sub(from.y_numerator)

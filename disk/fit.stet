@@ -9,12 +9,10 @@ import big { Integer }
 import ../limits { Limits }
 import ../position { Position, origin }
 import ../refusal { Refusal, is_required, no_disk_covers }
-import ../window {
-  Disk, Length, Point, is_allowed_center, is_in_disk, scaled_gap_squared, x_gap, y_gap,
-}
-import ./circle as circles {
-  Center, Circle, Sides, acute_shares, distance_squared, fineness, groups_fit, rank_is_limited,
-  scaled_distance_squared, sides_of, spread_about, squared_gap,
+import ../window { Disk, Length, Point, is_allowed_center, is_in_disk, x_gap, y_gap }
+import ./circle {
+  RawPosition, Circle, Sides, acute_shares, distance_squared, fineness, groups_fit, rank_is_limited,
+  raw_distance_squared, raw_gap_squared, raw_x_gap, raw_y_gap, sides_of, spread_about, squared_gap,
 }
 
 // Some center covers all of the required points.
@@ -42,7 +40,7 @@ pub fn refusal(points: [Point], diameter: Length) -> Refusal? {
     decreases diameter * diameter * fineness() - circle.rank(points)
 
     // In its lowest terms, a center seldom needs big integers.
-    disk = Disk { center: circle.center.position(), diameter }
+    disk = Disk { center: circle.center.reduced(), diameter }
     outlier = farthest_outside(points, disk) else return none
 
     if conflict(points, circle.support, outlier, diameter) is some(reason) { return reason }
@@ -59,7 +57,7 @@ fn farthest_outside(points: [Point], disk: Disk) -> Size? {
 
   claim if result is none { is_allowed_center(points, disk.center, disk.diameter) }
 
-  center = Center.of(disk.center)
+  center = RawPosition.of(disk.center)
   var farthest: Size? = none, greatest = Integer.from_int(0)
   for i, point in points {
     invariant if farthest is none {
@@ -67,7 +65,7 @@ fn farthest_outside(points: [Point], disk: Disk) -> Size? {
     }
 
     if not point.is_required or disk.covers(point) { continue }
-    distance = scaled_distance_squared(point, center)
+    distance = raw_distance_squared(point, center)
     if distance.compare(greatest) > 0 { (farthest, greatest) = (i, distance) }
   }
 

@@ -5,7 +5,7 @@ part proofs/middle
 import ../position { Position }
 import ../window { Point }
 import ./circle {
-  Circle, Sides, fineness, groups_fit, rank_is_limited, scaled_distance_squared, scaled_gap_squared,
+  Circle, Sides, fineness, groups_fit, rank_is_limited, raw_distance_squared, raw_gap_squared,
   sides_of, squared_gap,
 }
 
@@ -27,21 +27,21 @@ pub fn middle_of(points: [Point]) -> Position {
     circle = circle.grown(points, outlier)
   }
 
-  circle.center.position()
+  circle.center.reduced()
 }
 
 fn farthest_outside(points: [Point], circle: Circle) -> Size? {
   proved require circle.is_smallest(points)
   claim if result is some(i) {
-    i < points.size and scaled_gap_squared(points[i], circle.center) > circle.size(points)
+    i < points.size and raw_gap_squared(points[i], circle.center) > circle.size(points)
   }
 
   var farthest: Size? = none
-  var greatest = scaled_distance_squared(points[circle.support[0]], circle.center)
+  var greatest = raw_distance_squared(points[circle.support[0]], circle.center)
   for i, point in points {
     invariant greatest.value() >= circle.size(points)
 
-    distance = scaled_distance_squared(point, circle.center)
+    distance = raw_distance_squared(point, circle.center)
     if distance.compare(greatest) > 0 { (farthest, greatest) = (i, distance) }
   }
 

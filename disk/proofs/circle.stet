@@ -8,17 +8,17 @@ pub spec fn squared_gap(a: Point, b: Point) -> Int {
   (a.x - b.x) * (a.x - b.x) + (a.y - b.y) * (a.y - b.y)
 }
 
-// These three are the same as a position's, in window.stet.
-pub spec fn x_gap(point: Point, from: Center) -> Int {
+// These three measure from a raw position as window.stet's gaps do from a `Position`.
+pub spec fn raw_x_gap(point: Point, from: RawPosition) -> Int {
   point.x * from.denominator.value() - from.x_numerator.value()
 }
 
-pub spec fn y_gap(point: Point, from: Center) -> Int {
+pub spec fn raw_y_gap(point: Point, from: RawPosition) -> Int {
   point.y * from.denominator.value() - from.y_numerator.value()
 }
 
-pub spec fn scaled_gap_squared(point: Point, from: Center) -> Int {
-  x_gap(point, from) * x_gap(point, from) + y_gap(point, from) * y_gap(point, from)
+pub spec fn raw_gap_squared(point: Point, from: RawPosition) -> Int {
+  raw_x_gap(point, from) * raw_x_gap(point, from) + raw_y_gap(point, from) * raw_y_gap(point, from)
 }
 
 // The squares of the sides that face a triangle's corners a, b and c.
@@ -69,7 +69,7 @@ pub spec fn Circle.size(self, points: [Point]) -> Int {
 
   first = @support.first() else return 0
   point = points.get(first) else return 0
-  scaled_gap_squared(point, @center)
+  raw_gap_squared(point, @center)
 }
 
 pub spec fn Circle.scale(self) -> Int { @center.denominator.value() }
@@ -79,15 +79,16 @@ pub spec fn Circle.fits(self, points: [Point], diameter: Int) -> Bool {
 }
 
 // The cross product of two points' offsets from a center.
-spec fn turn(a: Point, b: Point, center: Center) -> Int {
-  x_gap(a, center) * y_gap(b, center) - y_gap(a, center) * x_gap(b, center)
+spec fn turn(a: Point, b: Point, center: RawPosition) -> Int {
+  raw_x_gap(a, center) * raw_y_gap(b, center) - raw_y_gap(a, center) * raw_x_gap(b, center)
 }
 
-spec fn is_halfway(center: Center, a: Point, b: Point) -> Bool {
-  x_gap(a, center) + x_gap(b, center) == 0 and y_gap(a, center) + y_gap(b, center) == 0
+spec fn is_halfway(center: RawPosition, a: Point, b: Point) -> Bool {
+  raw_x_gap(a, center) + raw_x_gap(b, center) == 0
+    and raw_y_gap(a, center) + raw_y_gap(b, center) == 0
 }
 
-spec fn is_inside(center: Center, a: Point, b: Point, c: Point) -> Bool {
+spec fn is_inside(center: RawPosition, a: Point, b: Point, c: Point) -> Bool {
   (turn(a, b, center) > 0 and turn(b, c, center) > 0 and turn(c, a, center) > 0)
     or (turn(a, b, center) < 0 and turn(b, c, center) < 0 and turn(c, a, center) < 0)
 }
@@ -100,7 +101,7 @@ pub spec fn Circle.is_smallest(self, points: [Point]) -> Bool {
   1 <= @support.size <= 3
     and @scale() <= max_scale()
     and (every i in @support { i < points.size })
-    and (every i in @support { scaled_gap_squared(points[i], @center) == @size(points) })
+    and (every i in @support { raw_gap_squared(points[i], @center) == @size(points) })
     and if @support.size == 3 {
       is_inside(@center, points[@support[0]], points[@support[1]], points[@support[2]])
     } else {
@@ -160,7 +161,7 @@ pub proof fn rank_is_limited(circle: Circle, points: [Point], diameter: Int) {
   )
 }
 
-proof fn shares_give_the_center(a: Point, b: Point, c: Point, center: Center) {
+proof fn shares_give_the_center(a: Point, b: Point, c: Point, center: RawPosition) {
   spec sides = sides_of(a, b, c)
   spec p = share_of(sides.a, sides.c, sides.b)
   spec q = share_of(sides.b, sides.a, sides.c)
@@ -170,9 +171,9 @@ proof fn shares_give_the_center(a: Point, b: Point, c: Point, center: Center) {
   require center.x_numerator.value() == p * a.x + q * b.x + r * c.x
   require center.y_numerator.value() == p * a.y + q * b.y + r * c.y
 
-  claim scaled_gap_squared(a, center) == sides.product() * sides.whole()
-  claim scaled_gap_squared(b, center) == sides.product() * sides.whole()
-  claim scaled_gap_squared(c, center) == sides.product() * sides.whole()
+  claim raw_gap_squared(a, center) == sides.product() * sides.whole()
+  claim raw_gap_squared(b, center) == sides.product() * sides.whole()
+  claim raw_gap_squared(c, center) == sides.product() * sides.whole()
   claim is_inside(center, a, b, c) and sides.whole() <= max_scale()
 
   gap_from_mean(a, b, c, p, q, r, center)
@@ -191,11 +192,11 @@ spec fn twice_area(a: Point, b: Point, c: Point) -> Int {
 }
 
 // Where a corner is, seen from the mean of the corners, weighted by p, q and r.
-proof fn gap_from_mean(a: Point, b: Point, c: Point, p: Int, q: Int, r: Int, center: Center) {
+proof fn gap_from_mean(a: Point, b: Point, c: Point, p: Int, q: Int, r: Int, center: RawPosition) {
   require p > 0, q > 0, r > 0, center.denominator.value() == p + q + r
   require center.x_numerator.value() == p * a.x + q * b.x + r * c.x
   require center.y_numerator.value() == p * a.y + q * b.y + r * c.y
-  claim scaled_gap_squared(a, center)
+  claim raw_gap_squared(a, center)
     == (q + r) * (q * squared_gap(a, b) + r * squared_gap(c, a)) - q * r * squared_gap(b, c)
   claim turn(a, b, center).sign() == twice_area(a, b, c).sign()
 

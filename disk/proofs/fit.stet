@@ -19,14 +19,23 @@ proof fn too_spread_to_cover(a: Point, b: Point, c: Point, p: Int, q: Int, r: In
     }
   } by {
     Position { x_numerator, y_numerator, denominator } = center
-    spread_in_disk(a, b, c, p, q, r, Center { x_numerator, y_numerator, denominator }, diameter)
+    spread_in_disk(
+      a,
+      b,
+      c,
+      p,
+      q,
+      r,
+      RawPosition { x_numerator, y_numerator, denominator },
+      diameter,
+    )
   }
 }
 
 // The same as `is_in_disk`, for a center in any terms.
-spec fn is_in_reach(point: Point, center: Center, diameter: Int) -> Bool {
+spec fn is_in_reach(point: Point, center: RawPosition, diameter: Int) -> Bool {
   across = diameter * center.denominator.value()
-  4 * circles.scaled_gap_squared(point, center) <= across * across
+  4 * raw_gap_squared(point, center) <= across * across
 }
 
 proof fn spread_in_disk(
@@ -36,7 +45,7 @@ proof fn spread_in_disk(
   p: Int,
   q: Int,
   r: Int,
-  center: Center,
+  center: RawPosition,
   diameter: Int,
 ) {
   require p >= 0, q >= 0, r >= 0
@@ -47,9 +56,8 @@ proof fn spread_in_disk(
 
   scale = center.denominator.value()
   whole = p + q + r
-  mean = p * circles.scaled_gap_squared(a, center)
-    + q * circles.scaled_gap_squared(b, center)
-    + r * circles.scaled_gap_squared(c, center)
+  mean =
+    p * raw_gap_squared(a, center) + q * raw_gap_squared(b, center) + r * raw_gap_squared(c, center)
   spread_about(a, b, c, p, q, r, center)
   prove sides_of(a, b, c).spread(p, q, r) * (scale * scale) <= whole * mean
   cancel(
@@ -77,7 +85,7 @@ proof fn fits_if_none_is_required(points: [Point], diameter: Int) {
   prove points.any(point => point.is_required) or is_allowed_center(points, origin(), diameter)
 }
 
-proof fn terms_do_not_matter(point: Point, a: Position, b: Center, diameter: Int) {
+proof fn terms_do_not_matter(point: Point, a: Position, b: RawPosition, diameter: Int) {
   require a.is_at(b.x_numerator.value(), b.y_numerator.value(), b.denominator.value())
   claim is_in_disk(point, a, diameter) == is_in_reach(point, b, diameter)
 
@@ -86,8 +94,8 @@ proof fn terms_do_not_matter(point: Point, a: Position, b: Center, diameter: Int
     x_gap(point, a),
     y_gap(point, a),
     under_a,
-    circles.x_gap(point, b),
-    circles.y_gap(point, b),
+    raw_x_gap(point, b),
+    raw_y_gap(point, b),
     under_b,
     diameter,
   )

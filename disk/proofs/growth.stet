@@ -60,7 +60,7 @@ proof fn triangle_compares(circle: Circle, triangle: Circle, points: [Point], si
 
 proof fn some_group_is_larger(circle: Circle, points: [Point], outlier: Size) {
   require circle.is_smallest(points), outlier < points.size
-  require scaled_gap_squared(points[outlier], circle.center) > circle.size(points)
+  require raw_gap_squared(points[outlier], circle.center) > circle.size(points)
   claim circle.has_larger_group(points, outlier, circle.support.size)
 
   center = circle.center
@@ -80,12 +80,12 @@ proof fn some_group_is_larger(circle: Circle, points: [Point], outlier: Size) {
 }
 
 // The center is in the triangle, and not on the line through a and b.
-spec fn surrounds(a: Point, b: Point, out: Point, center: Center) -> Bool {
+spec fn surrounds(a: Point, b: Point, out: Point, center: RawPosition) -> Bool {
   (turn(a, b, center) > 0 and turn(b, out, center) >= 0 and turn(out, a, center) >= 0)
     or (turn(a, b, center) < 0 and turn(b, out, center) <= 0 and turn(out, a, center) <= 0)
 }
 
-proof fn some_side_surrounds(a: Point, b: Point, c: Point, out: Point, center: Center) {
+proof fn some_side_surrounds(a: Point, b: Point, c: Point, out: Point, center: RawPosition) {
   require is_inside(center, a, b, c)
   claim surrounds(a, b, out, center) or surrounds(b, c, out, center) or surrounds(a, c, out, center)
 
@@ -97,37 +97,37 @@ proof fn some_side_surrounds(a: Point, b: Point, c: Point, out: Point, center: C
 }
 
 // The outlier needs a larger circle with a, b or both, than the one through them about this center.
-spec fn outgrows(a: Point, b: Point, out: Point, center: Center) -> Bool {
-  size = scaled_gap_squared(a, center)
+spec fn outgrows(a: Point, b: Point, out: Point, center: RawPosition) -> Bool {
+  size = raw_gap_squared(a, center)
   under = center.denominator.value() * center.denominator.value()
   pair_exceeds(squared_gap(a, out), size, under)
     or pair_exceeds(squared_gap(b, out), size, under)
     or sides_of(a, b, out).exceeds(size, under)
 }
 
-proof fn outgrows_inside(a: Point, b: Point, out: Point, center: Center) {
+proof fn outgrows_inside(a: Point, b: Point, out: Point, center: RawPosition) {
   require surrounds(a, b, out, center)
-  require scaled_gap_squared(a, center) == scaled_gap_squared(b, center)
-  require scaled_gap_squared(a, center) < scaled_gap_squared(out, center)
+  require raw_gap_squared(a, center) == raw_gap_squared(b, center)
+  require raw_gap_squared(a, center) < raw_gap_squared(out, center)
   claim outgrows(a, b, out, center)
 
   way = turn(a, b, center).sign()
   p = way * turn(b, out, center)
   q = way * turn(out, a, center)
   r = way * turn(a, b, center)
-  prove p * x_gap(a, center) + q * x_gap(b, center) + r * x_gap(out, center) == 0
-  prove p * y_gap(a, center) + q * y_gap(b, center) + r * y_gap(out, center) == 0
-  prove (p + q + r) * r * (scaled_gap_squared(out, center) - scaled_gap_squared(a, center)) > 0
+  prove p * raw_x_gap(a, center) + q * raw_x_gap(b, center) + r * raw_x_gap(out, center) == 0
+  prove p * raw_y_gap(a, center) + q * raw_y_gap(b, center) + r * raw_y_gap(out, center) == 0
+  prove (p + q + r) * r * (raw_gap_squared(out, center) - raw_gap_squared(a, center)) > 0
   outgrows_by_shares(a, b, out, center, p, q, r)
 }
 
 // Here the center is on a side, so this gives the outlier a very small share.
-proof fn outgrows_halfway(a: Point, b: Point, out: Point, center: Center) {
-  require is_halfway(center, a, b), scaled_gap_squared(a, center) < scaled_gap_squared(out, center)
+proof fn outgrows_halfway(a: Point, b: Point, out: Point, center: RawPosition) {
+  require is_halfway(center, a, b), raw_gap_squared(a, center) < raw_gap_squared(out, center)
   claim outgrows(a, b, out, center)
 
-  far = scaled_gap_squared(out, center)
-  prove (2 * far + 1) * (far - scaled_gap_squared(a, center)) > far
+  far = raw_gap_squared(out, center)
+  prove (2 * far + 1) * (far - raw_gap_squared(a, center)) > far
   outgrows_by_shares(a, b, out, center, far, far, 1)
 }
 
@@ -135,17 +135,17 @@ proof fn outgrows_by_shares(
   a: Point,
   b: Point,
   out: Point,
-  center: Center,
+  center: RawPosition,
   p: Int,
   q: Int,
   r: Int,
 ) {
-  spec size = scaled_gap_squared(a, center)
-  spec x = p * x_gap(a, center) + q * x_gap(b, center) + r * x_gap(out, center)
-  spec y = p * y_gap(a, center) + q * y_gap(b, center) + r * y_gap(out, center)
+  spec size = raw_gap_squared(a, center)
+  spec x = p * raw_x_gap(a, center) + q * raw_x_gap(b, center) + r * raw_x_gap(out, center)
+  spec y = p * raw_y_gap(a, center) + q * raw_y_gap(b, center) + r * raw_y_gap(out, center)
 
-  require p >= 0, q >= 0, r > 0, scaled_gap_squared(b, center) == size
-  require (p + q + r) * r * (scaled_gap_squared(out, center) - size) > x * x + y * y
+  require p >= 0, q >= 0, r > 0, raw_gap_squared(b, center) == size
+  require (p + q + r) * r * (raw_gap_squared(out, center) - size) > x * x + y * y
 
   claim outgrows(a, b, out, center)
 
@@ -162,17 +162,25 @@ pub spec fn Sides.spread(self, p: Int, q: Int, r: Int) -> Int {
 }
 
 // A variance is the mean squared distance from any center, less that of the mean itself.
-pub proof fn spread_about(a: Point, b: Point, c: Point, p: Int, q: Int, r: Int, center: Center) {
-  spec x = p * x_gap(a, center) + q * x_gap(b, center) + r * x_gap(c, center)
-  spec y = p * y_gap(a, center) + q * y_gap(b, center) + r * y_gap(c, center)
+pub proof fn spread_about(
+  a: Point,
+  b: Point,
+  c: Point,
+  p: Int,
+  q: Int,
+  r: Int,
+  center: RawPosition,
+) {
+  spec x = p * raw_x_gap(a, center) + q * raw_x_gap(b, center) + r * raw_x_gap(c, center)
+  spec y = p * raw_y_gap(a, center) + q * raw_y_gap(b, center) + r * raw_y_gap(c, center)
   claim sides_of(a, b, c).spread(p, q, r) * (
     center.denominator.value() * center.denominator.value()
   )
       + x * x
       + y * y
     == (p + q + r) * (
-      p * scaled_gap_squared(a, center) + q * scaled_gap_squared(b, center)
-        + r * scaled_gap_squared(c, center)
+      p * raw_gap_squared(a, center) + q * raw_gap_squared(b, center)
+        + r * raw_gap_squared(c, center)
     )
 }
 

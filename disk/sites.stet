@@ -60,9 +60,12 @@ pub fn Cover.add(edit self, other: Cover, sign: Int = 1) {
   @required_count += sign * other.required_count
 }
 
-pub fn Cover.add_if(edit self, is_counted: Bool, site: Site) {
-  @total += site.weight & -i128(Int(is_counted))
-  @required_count += Int(is_counted & site.is_required)
+// This has no branch, for loops in which it's too hard to predict which sites are counted. The mask
+// has every bit set if this one is, and otherwise none.
+pub fn Cover.add_if(edit self, is_counted: Bool, weight: i128, is_required: Bool) {
+  mask = -i128(Int(is_counted))
+  @total += weight & mask
+  @required_count += Int(is_counted & is_required)
 }
 
 // Returns the other sites that are at most a diameter from the pivot.

@@ -14,7 +14,7 @@ import big { Integer }
 import ../position { Position }
 import ./lanes { Area, Mark, are_side_by_side, best_lane }
 import ./room { Range }
-import ./sites { Site, Sites }
+import ./sites { Cover, Site, Sites }
 import ./turns { Turns }
 
 // This center is in the room, and there the disk covers every required site and has at least this
@@ -40,11 +40,9 @@ const relative_margin = 1e-13
 // After this many splits a square is smaller than the margin, so another would settle nothing.
 const max_splits = 44
 
-type Sum { total: i128 = 0, count: Int = 0, required_count: Int = 0 }
-
-// The centers within `half` of (x, y) along both axes. `sure` is for the sites that all of them
-// cover, and `bound` is the most that an allowed one can cover.
-type Square { x: F64, y: F64, half: F64, sure: Sum, bound: i128 }
+// The centers within `half` of (x, y) along both axes. `sure` and `sure_count` are for the sites
+// that all of them cover, and `bound` is the most that an allowed one can cover.
+type Square { x: F64, y: F64, half: F64, sure: Cover, sure_count: Int, bound: i128 }
 
 type Middle { x: F64, y: F64, total: i128 }
 
@@ -118,7 +116,7 @@ fn survey_group(
     surveying.up = Walls.of(room.up, origin_y)
   }
 
-  if surveying.square(0.0, 0.0, half, Sum {}, marks) is some(whole) {
+  if surveying.square(0.0, 0.0, half, none, marks) is some(whole) {
     surveying.explore(whole, edit marks, max_splits, edit turns)
   }
 
@@ -204,9 +202,7 @@ fn Survey.explore(
 
   half = square.half / 2.0
   var quarters = [(-half, -half), (-half, half), (half, -half), (half, half)].filter_map(
-    ((x, y)) => {
-      @square(square.x + x, square.y + y, half, square.sure, doubtful)
-    }
+    ((x, y)) => { @square(square.x + x, square.y + y, half, square, doubtful) }
   )
 
   quarters.sort_by(quarter => -quarter.bound)
@@ -239,38 +235,43 @@ fn Survey.is_beaten(self, bound: i128) -> Bool { @to_beat is some(total) and tot
 // if following a site all around its circle would cost as much as its turn, which visits every site
 // nearby. That overstates the cost when little of the circle is near the best center.
 fn Survey.is_small(self, square: Square, doubtful_count: Size) -> Bool {
-  nearby = F64(square.sure.count + doubtful_count)
+  nearby = F64(square.sure_count + doubtful_count)
   square.half * nearby * 4.0 <= @radius
 }
 
-// Returns a square inside one with these sure and doubtful sites, or none if it misses the room or
-// a required site.
-fn Survey.square(self, x: F64, y: F64, half: F64, outer: Sum, marks: [Mark]) -> Square? {
+// Returns a square inside the outer one, in which these marks are in doubt, or none if it misses
+// the room or a required site. The first square has no outer one.
+fn Survey.square(self, x: F64, y: F64, half: F64, outer: Square?, marks: [Mark]) -> Square? {
   if not @is_in_room(x, y, half + @margin) { return none }
-  var sure = copy outer, hoped_for = Sum {}
+  var sure = outer?.sure else Cover {}
+  var sure_count = outer?.sure_count else 0
+  var hoped_for = Cover {}
 
   // This has no branches, since a site's reach is too hard to predict.
   for mark in marks {
     (is_covered, is_in_doubt) = @reach(mark, x, y, half)
-    sure.add_if(is_covered, mark)
-    hoped_for.add_if(is_in_doubt & (mark.is_required | (mark.weight > 0)), mark)
+    sure.add_if(is_covered, mark.weight, mark.is_required)
+    sure_count += Int(is_covered)
+    is_hoped_for = is_in_doubt & (mark.is_required | (mark.weight > 0))
+    hoped_for.add_if(is_hoped_for, mark.weight, mark.is_required)
   }
 
   if sure.required_count + hoped_for.required_count < @sites.required_count { return none }
-  Square { x, y, half, sure, bound: sure.total + hoped_for.total }
+  Square { x, y, half, sure, sure_count, bound: sure.total + hoped_for.total }
 }
 
 // Keeps the square's middle if it's surely allowed, and surely better than the best so far.
 fn Survey.try_middle(edit self, square: Square, doubtful: [Mark]) {
   if not @is_in_room(square.x, square.y, -@margin) { return }
-  var at_worst = copy square.sure
+  var at_worst = copy square.sure, covers_any = square.sure_count > 0
   for mark in doubtful {
     (is_covered, is_in_doubt) = @reach(mark, square.x, square.y, 0.0)
-    at_worst.add_if(is_covered, mark)
+    at_worst.add_if(is_covered, mark.weight, mark.is_required)
+    covers_any = covers_any | is_covered
     if is_in_doubt { at_worst.total += min(mark.weight, 0) }
   }
 
-  if at_worst.count > 0
+  if covers_any
       and at_worst.required_count == @sites.required_count
       and not @is_beaten(at_worst.total) {
     @best = Middle { x: square.x, y: square.y, total: at_worst.total }
@@ -290,12 +291,6 @@ fn Survey.reach(self, mark: Mark, x: F64, y: F64, half: F64) -> (Bool, Bool) {
 }
 
 fn Survey.is_in_radius(self, x: F64, y: F64) -> Bool { x * x + y * y <= @radius * @radius }
-
-fn Sum.add_if(edit self, is_counted: Bool, mark: Mark) {
-  @total += mark.weight & -i128(Int(is_counted))
-  @count += Int(is_counted)
-  @required_count += Int(is_counted & mark.is_required)
-}
 
 // The first square's half is at least 1, so a middle is a whole number of these parts.
 const parts_per_unit = 1 << max_splits

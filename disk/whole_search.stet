@@ -140,8 +140,9 @@ fn WholeSearch.branch(self, block: Block, outer: Cover, sites: [Site]) -> Branch
   // This has no branches, since a site's reach is too hard to predict.
   for site in sites {
     (is_covered, is_in_doubt) = @reach(site, block)
-    sure.add_if(is_covered, site)
-    hoped_for.add_if(is_in_doubt & (site.is_required | (site.weight > 0)), site)
+    sure.add_if(is_covered, site.weight, site.is_required)
+    is_hoped_for = is_in_doubt & (site.is_required | (site.weight > 0))
+    hoped_for.add_if(is_hoped_for, site.weight, site.is_required)
   }
 
   if sure.required_count + hoped_for.required_count < @required_count { return none }

@@ -61,16 +61,12 @@ pub fn are_side_by_side(marks: [Mark], area: Area, radius: F64) -> Bool {
 pub fn best_lane(marks: [Mark], area: Area, sites: Sites) -> Lane? {
   require not marks.is_empty()
 
-  // The cover's `required_count` is 0 less the number of required marks that are missed.
-  var cover = Cover {}, lines = List<Line>()
+  var cover = Cover {}, required_count = 0, lines = List<Line>()
   lines.reserve(marks.size)
   for i, mark in marks {
     Band { low, high, is_facing } = band(mark, marks[0], area, sites)
-    if is_facing {
-      cover.required_count -= Int(mark.is_required)
-    } else {
-      cover.total += mark.weight
-    }
+    cover.add_if(not is_facing, mark.weight, mark.is_required)
+    required_count += Int(mark.is_required)
 
     is_for_the_better = is_facing == (mark.is_required or mark.weight > 0)
     order = if is_for_the_better { order_of(low) } else { order_of(high) + 1 }
@@ -79,18 +75,19 @@ pub fn best_lane(marks: [Mark], area: Area, sites: Sites) -> Lane? {
 
   lines.sort_by_int(line => line.order)
   var best: Lane? = none
-  keep_better(edit best, cover, marks[lines[0].mark])
+  keep_better(edit best, cover, required_count, marks[lines[0].mark])
   for line in lines {
     mark = marks[line.mark]
     cover.add(Cover { total: mark.weight, required_count: Int(mark.is_required) }, line.sign)
-    keep_better(edit best, cover, mark)
+    keep_better(edit best, cover, required_count, mark)
   }
 
   best
 }
 
-fn keep_better(edit best: Lane?, cover: Cover, beside: Mark) {
-  if cover.required_count < 0 or (best is some(lane) and lane.total >= cover.total) { return }
+fn keep_better(edit best: Lane?, cover: Cover, required_count: Int, beside: Mark) {
+  if cover.required_count < required_count { return }
+  if best is some(lane) and lane.total >= cover.total { return }
   best = Lane { total: cover.total, site: beside.site }
 }
 

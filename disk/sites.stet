@@ -48,7 +48,8 @@ pub fn Sites.new(points: [Point], diameter: Length, bounds: Bounds? = none) -> S
 // Whether a placement is better off with the site than without it.
 pub fn Site.is_wanted(self) -> Bool { @is_required or @weight > 0 }
 
-// What some sites add up to.
+// What some sites add up to, and how many of them are required. Only a change from one cover to
+// another can have a count below 0.
 pub data Cover { total: i128 = 0, required_count: Int = 0 }
 
 pub fn Cover.of(site: Site) -> Cover {

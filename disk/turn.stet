@@ -15,7 +15,16 @@ pub type Phase = between(Crossing, Crossing) | at(Crossing)
 
 pub data Spot { pivot: Site, phase: Phase, total: i128 }
 
-type Event { crossing: Crossing, change: Cover }
+// What the disk covers at one moment, and how many of the room's walls its center is past.
+type Standing { cover: Cover = Cover {}, walls_passed: Int = 0 }
+
+// The change is made as a neighbor enters, and undone as it leaves.
+type Event { crossing: Crossing, change: Standing }
+
+fn Standing.add(edit self, change: Standing, sign: Int = 1) {
+  @cover.add(change.cover, sign)
+  @walls_passed += sign * change.walls_passed
+}
 
 // Returns the best spot in the pivot's turn, or none if the turn never covers every required site
 // from inside the room.
@@ -23,54 +32,56 @@ pub fn best_spot(pivot: Site, sites: Sites) -> Spot? {
   require sites.diameter > 0
 
   (events, at_start) = events_of_turn(pivot, sites)
-  var cover = copy at_start, best: Spot? = none, next = 0
+  var standing = copy at_start, best: Spot? = none, next = 0
   while next < events.size {
     now = events[next].crossing
 
     // At this moment, the neighbors that are entering and those that are leaving are all covered.
-    var on_border = copy cover
+    var on_border = copy standing
     loop {
       event = events[next]
-      cover.add(event.change, -event.crossing.way.sign)
+      standing.add(event.change, -event.crossing.way.sign)
       if event.crossing.way == :enters { on_border.add(event.change) }
       next += 1
       if next == events.size or compare(events[next].crossing, now, sites.diameter) != 0 { break }
     }
 
-    if improves(cover, best, sites) {
+    if improves(standing, best, sites) {
       phase = Phase.between(now, events[next % events.size].crossing)
-      best = Spot { pivot, phase, total: cover.total }
+      best = Spot { pivot, phase, total: standing.cover.total }
     }
 
     // A lone crossing covers the same as the time before or after it, so it never wins here. A
     // penalty can't be kept outside at a single moment, since moving off it would lose a neighbor.
     if pivot.is_wanted() and improves(on_border, best, sites) {
-      best = Spot { pivot, phase: :at(now), total: on_border.total }
+      best = Spot { pivot, phase: :at(now), total: on_border.cover.total }
     }
   }
 
   best
 }
 
-fn improves(cover: Cover, best: Spot?, sites: Sites) -> Bool {
-  if best is some(spot) and spot.total >= cover.total { return false }
-  cover.required_count == sites.required_count
+fn improves(standing: Standing, best: Spot?, sites: Sites) -> Bool {
+  if best is some(spot) and spot.total >= standing.cover.total { return false }
+  standing.cover.required_count == sites.required_count and standing.walls_passed == 0
 }
 
-// Returns the events in order, and what's covered before the first.
-fn events_of_turn(pivot: Site, sites: Sites) -> (List<Event>, Cover) {
+// Returns the events in order, and the standing before the first.
+fn events_of_turn(pivot: Site, sites: Sites) -> (List<Event>, Standing) {
   diameter = sites.diameter
-  nothing = Cover { total: 0, required_count: 0 }
-  var at_start = if pivot.is_wanted() { Cover.of(pivot) } else { nothing }
+  var at_start = Standing {}
+  if pivot.is_wanted() { at_start.cover = Cover.of(pivot) }
 
   // These two change nothing. They mark the start and the middle of the turn, so that the time
   // between two events always has two different ends, and never runs through the start.
-  var events =
-    [diameter, -diameter].map(x => Event { crossing: crossings(x, 0, diameter).0, change: nothing })
+  var events = [diameter, -diameter].map(x => Event {
+    crossing: crossings(x, 0, diameter).0,
+    change: Standing {},
+  })
 
   for site in sites.neighbors(pivot) {
     (enters, leaves) = crossings(site.x - pivot.x, site.y - pivot.y, diameter)
-    change = Cover.of(site)
+    change = Standing { cover: Cover.of(site) }
     if starts_covered(enters, leaves) { at_start.add(change) }
     events.push(Event { crossing: enters, change })
     events.push(Event { crossing: leaves, change })
@@ -93,18 +104,18 @@ fn events_of_turn(pivot: Site, sites: Sites) -> (List<Event>, Cover) {
 }
 
 // Adds the moments at which the center crosses a side of the room, which is `gap` halves outward of
-// the pivot. While the center is past it, that counts as a required site that's missed.
+// the pivot.
 //
 // The center is on the side just when the pivot's mirror image in it is on the disk's border. So
-// that image acts as a neighbor, which is either forbidden or required.
+// that image acts as a neighbor, whose entry takes the center either past the side or back inside.
 fn add_wall(
   edit events: List<Event>,
-  edit at_start: Cover,
+  edit at_start: Standing,
   outward: (Int, Int),
   gap: i128,
   diameter: Length,
 ) {
-  if gap <= 0 { at_start.required_count -= 1 }
+  if gap <= 0 { at_start.walls_passed += 1 }
   if gap.abs() > diameter { return }
 
   // A pivot on the side is its own image, and then the center is inside for half of the turn.
@@ -118,7 +129,7 @@ fn add_wall(
     crossings(x * Int(gap), y * Int(gap), diameter)
   }
 
-  change = Cover { required_count: if gap <= 0 { 1 } else { -1 } }
+  change = Standing { walls_passed: if gap <= 0 { -1 } else { 1 } }
   if starts_covered(enters, leaves) { at_start.add(change) }
   events.push(Event { crossing: enters, change })
   events.push(Event { crossing: leaves, change })

@@ -10,9 +10,9 @@
 import big { Integer }
 import ../position { Position }
 import ../window { Length }
+import ./best { Known }
 import ./room { Range, Room }
 import ./sites { Cover, Sites }
-import ./survey { Known }
 
 // An upright edge has the centers whose x is `at` and whose y is in `along`, all in halves.
 pub type Edge { is_upright: Bool, at: i128, along: Range, diameter: Length }

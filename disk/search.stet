@@ -3,11 +3,11 @@
 import ../limits { Limits }
 import ../position { Position }
 import ../window { Length, Point }
-import ./center { center_for }
+import ./best { Best, Known }
 import ./edge { best_on_edges }
 import ./fit
 import ./sites { Sites }
-import ./survey { Depth, Known, survey }
+import ./survey { Depth, survey }
 import ./turns { Turns }
 import ./whole_search { best_whole_center }
 
@@ -39,39 +39,40 @@ pub fn best_center(points: [Point], diameter: Length, limits: Limits = Limits {}
       return Known { center: Position.at(site.x, site.y), total: site.weight }
     }
   } else {
-    // A close survey starts over, so it's only made if the rough one leaves many turns.
-    var turns = Turns(sites)
-    for depth in Depth.all {
-      best = survey(sites, best?.total, depth, edit turns) else best
-      if follow_leads(edit turns, sites, best?.total, may_give_up: depth is :rough) { break }
-    }
-
-    if turns.best is some(spot) and turns.best_total(best?.total) != best?.total {
-      return Known { center: center_for(spot, points, diameter, sites.room), total: spot.total }
-    }
+    var so_far = Best(best)
+    survey_and_turn(sites, edit so_far)
+    best = so_far.winner(points, sites)
   }
 
   best else panic("some center is allowed")
 }
 
+// A close survey starts over, so it's only made if the rough one leaves many turns.
+fn survey_and_turn(sites: Sites, edit best: Best) {
+  var turns = Turns(sites)
+  for depth in Depth.all {
+    survey(sites, depth, edit turns, edit best)
+    if follow_leads(sites, edit turns, edit best, may_give_up: depth is :rough) { return }
+  }
+}
+
 // Starting over only pays if the turns would take at least this many times their credit.
 const min_overrun = 6
 
-// Turns about the leads that might beat the known total. Returns false if it gave up, which it may
+// Turns about the leads that might beat the best so far. Returns false if it gave up, which it may
 // do when the turns' credit runs out with most of them still to make.
-fn follow_leads(edit turns: Turns, sites: Sites, known_total: i128?, may_give_up: Bool) -> Bool {
+fn follow_leads(sites: Sites, edit turns: Turns, edit best: Best, may_give_up: Bool) -> Bool {
   leads = turns.take_leads()
   for i, lead in leads {
-    total = turns.best_total(known_total)
-    if not lead.may_beat(total) { break }
+    if not best.is_beaten_by(lead.bound) { break }
     if may_give_up
         and not turns.has_credit()
         and leads.get(i * min_overrun) is some(later)
-        and later.may_beat(total) {
+        and best.is_beaten_by(later.bound) {
       return false
     }
 
-    turns.make(lead.site, sites)
+    turns.make(lead.site, sites, edit best)
   }
 
   true

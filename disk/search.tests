@@ -2,16 +2,22 @@ import random
 import ../limits { Bounds }
 import ../tests/samples { at, bounds_for, scattered, stray }
 import ../window { Disk }
+import ./center { center_for }
 import ./room { Room }
 import ./turn { best_spot }
+
+// A stand-in for a center that's already known. Only its total matters to a survey.
+fn starting_at(total: i128?) -> Best {
+  Best(total.map(known => Known { center: Position.at(0, 0), total: known }))
+}
 
 // Returns the best total that one survey and its leads give, if that beats a known one. A search
 // seldom needs a close survey for a few points, and so the tests ask for each depth.
 fn surveyed_total(sites: Sites, known_total: i128?, depth: Depth) -> i128? {
-  var turns = Turns(sites)
-  total = survey(sites, known_total, depth, edit turns)?.total else known_total
-  _ = follow_leads(edit turns, sites, total, may_give_up: false)
-  turns.best_total(total)
+  var turns = Turns(sites), best = starting_at(known_total)
+  survey(sites, depth, edit turns, edit best)
+  _ = follow_leads(sites, edit turns, edit best, may_give_up: false)
+  best.total
 }
 
 // The survey settles most small cases by itself, so this also makes the turns that it would skip.
@@ -84,8 +90,10 @@ test "the survey only knows a center that covers something, and has at least its
   diameter = 1 + rng.below(6)
   to_beat: i128? = if points.any(point => point.is_required) { none } else { each(0, -100) }
   sites = Sites(points, diameter)
-  var turns = Turns(sites)
-  known = survey(sites, to_beat, each(Depth.all), edit turns) else return
+  var turns = Turns(sites), best = starting_at(to_beat)
+  survey(sites, each(Depth.all), edit turns, edit best)
+  known = best.known else return
+  if known.total == to_beat { return }
   there = Disk { center: known.center, diameter }.tally(points)
   expect not there.covered.is_empty() and there.total >= known.total
 }
@@ -97,10 +105,11 @@ fn crowd(edit rng: random.Rng) -> List<Point> {
 // The turns that a rough survey makes, and the most that it leaves to be made.
 fn turns_left(points: [Point], diameter: Length) -> Size {
   sites = Sites(points, diameter)
-  var turns = Turns(sites)
-  total = survey(sites, 0, :rough, edit turns)?.total else 0
+  var turns = Turns(sites), best = starting_at(0)
+  survey(sites, :rough, edit turns, edit best)
   made = List.filled_by(sites.all.size, site => turns.has_made(site)).count(is_made => is_made)
-  made + turns.take_leads().count(lead => lead.bound > total and not turns.has_made(lead.site))
+  made + turns.take_leads()
+    .count(lead => best.is_beaten_by(lead.bound) and not turns.has_made(lead.site))
 }
 
 test "few turns are left to make in a crowd" {

@@ -12,14 +12,11 @@
 
 import big { Integer }
 import ../position { Position }
+import ./best { Best, Known }
 import ./lanes { Area, Mark, are_side_by_side, best_lane }
 import ./room { Range }
 import ./sites { Cover, Site, Sites }
 import ./turns { Turns }
-
-// This center is in the room, and there the disk covers every required site and has at least this
-// total.
-pub data Known { center: Position, total: i128 }
 
 // A rough survey stops at small squares, and a close one goes on as far as floats can. In a small
 // square either may make a turn, since the best center is often in a sliver that no middle hits.
@@ -44,55 +41,48 @@ const max_splits = 44
 // that all of them cover, and `bound` is the most that an allowed one can cover.
 type Square { x: F64, y: F64, half: F64, sure: Cover, sure_count: Int, bound: i128 }
 
-type Middle { x: F64, y: F64, total: i128 }
-
 // The room along one axis, as offsets from the middle of the group.
 type Walls { low: F64 = -F64.infinity(), high: F64 = F64.infinity() }
 
-// `to_beat` is the best total so far in any group, and `best` is where it was found, if that was in
-// this one. `work` is what the survey has done so far.
+// The survey of one group. Its squares are measured from `origin`, which is the group's middle, and
+// `work` is what it has done so far.
 type Survey {
   sites: read Sites,
   depth: Depth,
+  origin: (i128, i128),
   radius: F64,
   margin: F64,
-  to_beat: i128?,
-  best: Middle?,
   work: Int = 0,
   across: Walls = Walls {},
   up: Walls = Walls {},
 }
 
-// Returns a center, unless it finds none that beats `to_beat`, which is a total that can already be
-// had. The turns get its leads, and credit for as much work as it did.
-pub fn survey(sites: Sites, to_beat: i128?, depth: Depth, edit turns: Turns) -> Known? {
+// Looks for centers that beat the best so far. The turns get its leads, and credit for as much work
+// as it did.
+pub fn survey(sites: Sites, depth: Depth, edit turns: Turns, edit best: Best) {
   require sites.diameter > 0
 
   // The richest go first, since a good total rules out more of the rest.
   var groups = sites.groups()
   groups.sort_by(group => -group.sum(i => max(sites.all[i].weight, 0)))
 
-  var best: Known? = none, work = 0
+  var work = 0
   for group in groups {
-    total = turns.best_total(best?.total else to_beat)
-    (known, group_work) = survey_group(group, sites, total, depth, edit turns)
-    best = known else best
-    work += group_work
+    work += survey_group(group, sites, depth, edit turns, edit best)
   }
 
   turns.add_credit(F64(work))
-  best
 }
 
-// A center is only kept if it covers a site of this group, and so can't reach those of any other.
-// It's returned with the work that it took.
+// Returns the work that it took. A center is only offered if it covers a site of this group, and so
+// can't reach those of any other.
 fn survey_group(
   group: [Size],
   sites: Sites,
-  to_beat: i128?,
   depth: Depth,
   edit turns: Turns,
-) -> (Known?, Int) {
+  edit best: Best,
+) -> Int {
   (origin_x, reach_x) = middle_and_reach(group.map(i => sites.all[i].x))
   (origin_y, reach_y) = middle_and_reach(group.map(i => sites.all[i].y))
   var marks = group.map(site => {
@@ -105,10 +95,9 @@ fn survey_group(
   var surveying = Survey {
     sites,
     depth,
+    origin: (origin_x, origin_y),
     radius: F64(sites.diameter) / 2.0,
     margin: half * relative_margin,
-    to_beat,
-    best: none,
   }
 
   if sites.room is some(room) {
@@ -117,15 +106,10 @@ fn survey_group(
   }
 
   if surveying.square(0.0, 0.0, half, none, marks) is some(whole) {
-    surveying.explore(whole, edit marks, max_splits, edit turns)
+    surveying.explore(whole, edit marks, max_splits, edit turns, edit best)
   }
 
-  known = surveying.best.map(best => Known {
-    center: best.position(origin_x, origin_y),
-    total: best.total,
-  })
-
-  (known, surveying.work)
+  surveying.work
 }
 
 fn Walls.of(halves: Range, origin: i128) -> Walls {
@@ -162,15 +146,16 @@ fn Survey.explore(
   edit marks: [Mark],
   splits_left: Size,
   edit turns: Turns,
+  edit best: Best,
 ) {
   require splits_left <= max_splits
   decreases splits_left
 
-  if @is_beaten(square.bound) { return }
+  if not best.is_beaten_by(square.bound) { return }
   doubtful_count = @move_doubtful_to_front(square, edit marks)
   edit doubtful = marks[..doubtful_count]
-  @try_middle(square, doubtful)
-  if @is_beaten(square.bound) { return }
+  @try_middle(square, doubtful, edit best)
+  if not best.is_beaten_by(square.bound) { return }
 
   is_small = @is_small(square, doubtful_count)
   area = Area { x: square.x, y: square.y, leeway: square.half + @margin }
@@ -183,16 +168,13 @@ fn Survey.explore(
   if has_lanes {
     lane = best_lane(doubtful, area, @sites) else return
     (bound, beside_best) = (square.sure.total + lane.total, lane.site)
-    if @is_beaten(bound) { return }
+    if not best.is_beaten_by(bound) { return }
   }
 
   if is_small {
     // Once each doubtful site has had its turn, the square has nothing more to show.
     pivot = next_pivot(doubtful, beside_best, turns) else return
-    if turns.has_credit() {
-      turns.make(pivot, @sites)
-      @to_beat = turns.best_total(@to_beat)
-    }
+    if turns.has_credit() { turns.make(pivot, @sites, edit best) }
   }
 
   if splits_left == 0 or (is_small and @depth is :rough) {
@@ -207,7 +189,7 @@ fn Survey.explore(
 
   quarters.sort_by(quarter => -quarter.bound)
   for quarter in quarters {
-    @explore(quarter, edit doubtful, splits_left - 1, edit turns)
+    @explore(quarter, edit doubtful, splits_left - 1, edit turns, edit best)
   }
 }
 
@@ -228,8 +210,6 @@ fn Survey.move_doubtful_to_front(self, square: Square, edit marks: [Mark]) -> Si
 
   count
 }
-
-fn Survey.is_beaten(self, bound: i128) -> Bool { @to_beat is some(total) and total >= bound }
 
 // The number of squares in which a site is in doubt can double with each split. A square is small
 // if following a site all around its circle would cost as much as its turn, which visits every site
@@ -260,8 +240,8 @@ fn Survey.square(self, x: F64, y: F64, half: F64, outer: Square?, marks: [Mark])
   Square { x, y, half, sure, sure_count, bound: sure.total + hoped_for.total }
 }
 
-// Keeps the square's middle if it's surely allowed, and surely better than the best so far.
-fn Survey.try_middle(edit self, square: Square, doubtful: [Mark]) {
+// Offers the square's middle if it's surely allowed, and surely better than the best so far.
+fn Survey.try_middle(self, square: Square, doubtful: [Mark], edit best: Best) {
   if not @is_in_room(square.x, square.y, -@margin) { return }
   var at_worst = copy square.sure, covers_any = square.sure_count > 0
   for mark in doubtful {
@@ -273,9 +253,8 @@ fn Survey.try_middle(edit self, square: Square, doubtful: [Mark]) {
 
   if covers_any
       and at_worst.required_count == @sites.required_count
-      and not @is_beaten(at_worst.total) {
-    @best = Middle { x: square.x, y: square.y, total: at_worst.total }
-    @to_beat = at_worst.total
+      and best.is_beaten_by(at_worst.total) {
+    best.offer_center(Known { center: @position(square.x, square.y), total: at_worst.total })
   }
 }
 
@@ -295,8 +274,9 @@ fn Survey.is_in_radius(self, x: F64, y: F64) -> Bool { x * x + y * y <= @radius 
 // The first square's half is at least 1, so a middle is a whole number of these parts.
 const parts_per_unit = 1 << max_splits
 
-fn Middle.position(self, origin_x: i128, origin_y: i128) -> Position {
-  Position(in_parts(origin_x, @x), in_parts(origin_y, @y), Integer.from_int(parts_per_unit))
+// Returns the exact position of a square's middle.
+fn Survey.position(self, x: F64, y: F64) -> Position {
+  Position(in_parts(@origin.0, x), in_parts(@origin.1, y), Integer.from_int(parts_per_unit))
 }
 
 fn in_parts(origin: i128, offset: F64) -> Integer {

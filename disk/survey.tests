@@ -2,16 +2,9 @@ import random
 import ../window { Disk, Point }
 
 // A survey whose first square has this half.
-fn survey_for(sites: Sites, half: i128) -> Survey {
+fn survey_for(sites: Sites, half: i128, origin: (i128, i128) = (0, 0)) -> Survey {
   margin = F64(half) * relative_margin
-  Survey {
-    sites,
-    depth: :rough,
-    radius: F64(sites.diameter) / 2.0,
-    margin,
-    to_beat: none,
-    best: none,
-  }
+  Survey { sites, depth: :rough, origin, radius: F64(sites.diameter) / 2.0, margin }
 }
 
 // Returns the position that's this many of the smallest possible halves from the origin.
@@ -21,8 +14,9 @@ test "the middle of the smallest square isn't rounded, wherever it is" (x: Int, 
   whole = i128(1) << max_splits
   steps = each(1, whole / 2 + 1, whole - 1)
   offset = F64(steps) / F64(whole)
-  middle = Middle { x: offset, y: -offset, total: 0 }
-  expect middle.position(x, y) == exactly(x * whole + steps, y * whole - steps)
+  sites = Sites([], 1)
+  middle = survey_for(sites, 1, (x, y)).position(offset, -offset)
+  expect middle == exactly(x * whole + steps, y * whole - steps)
 }
 
 test "splitting stops just when a square is within the margin" {
@@ -41,13 +35,13 @@ test "a site is only called covered or missed if it exactly is" (seed: u64) {
   half = F64(first_half) * 0.5.powi(3 + rng.below(max_splits - 2))
   (x, y) = (half * F64(1 + 2 * rng.below(2)), half * F64(1 + 2 * rng.below(2)))
   for side in [-1.0, 1.0] {
-    corner = Middle { x: x + side * half, y: y + side * half, total: 0 }
-    disk = Disk { center: corner.position(0, 0), diameter }
+    (corner_x, corner_y) = (x + side * half, y + side * half)
+    disk = Disk { center: surveying.position(corner_x, corner_y), diameter }
     for _ in 0..20 {
       angle = rng.float() * 1.5
       point = Point {
-        x: nudged(edit rng, corner.x + surveying.radius * angle.cos()),
-        y: nudged(edit rng, corner.y + surveying.radius * angle.sin()),
+        x: nudged(edit rng, corner_x + surveying.radius * angle.cos()),
+        y: nudged(edit rng, corner_y + surveying.radius * angle.sin()),
       }
 
       mark = Mark { x: F64(point.x), y: F64(point.y), weight: 1, is_required: false, site: 0 }

@@ -1,12 +1,11 @@
 // Keeps track of the turns that the survey asks for, and weighs their cost against its own.
 
+import ./best { Best }
 import ./sites { Sites }
-import ./turn { Spot, best_spot }
+import ./turn { best_spot }
 
 // The turn about the site with this index needn't be made once a total of `bound` is known.
 pub data Lead { site: Size, bound: i128 }
-
-pub fn Lead.may_beat(self, total: i128?) -> Bool { @bound > (total else return true) }
 
 // Work is counted in sites that are in doubt in a square. A turn takes about as long as this much.
 const work_per_turn = 25
@@ -14,12 +13,7 @@ const work_per_neighbor = 12
 
 // The lists have an entry for each site, and its bound is none unless it's a lead. `credit` is the
 // work that may go into turns before they hold up the survey.
-pub type Turns {
-  pub readonly best: Spot? = none,
-  is_made: List<Bool>,
-  bounds: List<i128?>,
-  credit: F64 = 0.0,
-}
+pub type Turns { is_made: List<Bool>, bounds: List<i128?>, credit: F64 = 0.0 }
 
 pub fn Turns.new(sites: Sites) -> Turns {
   Turns { is_made: List.filled(sites.all.size, false), bounds: List.filled(sites.all.size, none) }
@@ -31,21 +25,13 @@ pub fn Turns.add_credit(edit self, work: F64) { @credit += work }
 
 pub fn Turns.has_credit(self) -> Bool { @credit > 0.0 }
 
-// Returns the greater of a total and the best that any turn has found.
-pub fn Turns.best_total(self, other: i128?) -> i128? {
-  spot = @best else return other
-  max(spot.total, other else spot.total)
-}
-
-// Turns about the site with this index, unless that's been done.
-pub fn Turns.make(edit self, site: Size, sites: Sites) {
+// Turns about the site with this index, unless that's been done, and offers what it finds.
+pub fn Turns.make(edit self, site: Size, sites: Sites, edit best: Best) {
   if replace(edit @is_made[site], true) { return }
 
   pivot = sites.all[site]
   @credit -= F64(work_per_turn + work_per_neighbor * sites.neighbors(pivot).size)
-  spot = best_spot(pivot, sites) else return
-  if @best is some(best) and best.total >= spot.total { return }
-  @best = spot
+  if best_spot(pivot, sites) is some(spot) { best.offer_spot(spot) }
 }
 
 pub fn Turns.add_lead(edit self, site: Size, bound: i128) {

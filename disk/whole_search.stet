@@ -6,9 +6,9 @@
 
 import ../limits { WholeDiameter }
 import ../position { Position }
+import ./best { Known }
 import ./room { Block, Range, size_of }
 import ./sites { Cover, Site, Sites }
-import ./survey { Known }
 
 // `sure` is for the sites that all of the block's centers cover, and `bound` is the most that an
 // allowed one can cover.

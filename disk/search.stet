@@ -17,34 +17,54 @@ pub fn best_center(points: [Point], diameter: Length, limits: Limits = Limits {}
   proved require fit.fits(points, diameter)
 
   sites = Sites(points, diameter, limits.bounds)
-  if limits.on_whole_numbers {
-    return best_whole_center(sites) else panic("some center is allowed")
-  }
-
-  // These are the centers that no turn would find.
-  var best: Known? = none
-  if sites.room is some(room) {
-    best = best_on_edges(sites, room)
-    if room.is_all_edge() { return best else panic("some center is allowed") }
-  } else if sites.required_count == 0 {
-    clear = clear_of(points, diameter)
-    if not sites.all.any(site => site.is_wanted()) { return clear }
-    best = clear
-  }
-
-  // A disk of no size has no border to turn on, and covers one site.
-  if diameter == 0 {
-    if sites.all.max_by(site => (site.is_required, site.weight)) is some(site)
-        and site.is_wanted() {
-      return Known { center: Position.at(site.x, site.y), total: site.weight }
-    }
+  best = if limits.on_whole_numbers {
+    best_whole_center(sites)
   } else {
-    var so_far = Best(best)
-    survey_and_turn(sites, edit so_far)
-    best = so_far.winner(points, sites)
+    best_free_center(points, sites)
   }
 
   best else panic("some center is allowed")
+}
+
+// For a disk that needn't be on whole numbers.
+fn best_free_center(points: [Point], sites: Sites) -> Known? {
+  start = best_without_turning(points, sites)
+  if not is_worth_turning(sites) { return start }
+  if sites.diameter == 0 { return best_lone_site(sites) else start }
+
+  var best = Best(start)
+  survey_and_turn(sites, edit best)
+  best.winner(points, sites)
+}
+
+// Returns the best of the centers that no turn would find. In bounds they're on the room's edges,
+// and otherwise they cover nothing.
+fn best_without_turning(points: [Point], sites: Sites) -> Known? {
+  if sites.room is some(room) { return best_on_edges(sites, room) }
+  if sites.required_count == 0 { clear_of(points, sites.diameter) } else { none }
+}
+
+// Returns a center at which the disk covers nothing.
+fn clear_of(points: [Point], diameter: Length) -> Known {
+  center = match points.min_by(point => point.x) {
+    some(leftmost) => Position.at(i128(leftmost.x) - diameter / 2 - 1, leftmost.y)
+    none => Position.at(0, 0)
+  }
+
+  Known { center, total: 0 }
+}
+
+// Whether some other center could do better than the best without turning.
+fn is_worth_turning(sites: Sites) -> Bool {
+  if sites.room is some(room) { return not room.is_all_edge() }
+  sites.all.any(site => site.is_wanted())
+}
+
+// A disk of no size has no border to turn on, and covers one site.
+fn best_lone_site(sites: Sites) -> Known? {
+  site = try sites.all.max_by(site => (site.is_required, site.weight))
+  if not site.is_wanted() { return none }
+  Known { center: Position.at(site.x, site.y), total: site.weight }
 }
 
 // A close survey starts over, so it's only made if the rough one leaves many turns.
@@ -76,14 +96,4 @@ fn follow_leads(sites: Sites, edit turns: Turns, edit best: Best, may_give_up: B
   }
 
   true
-}
-
-// Returns a center at which the disk covers nothing.
-fn clear_of(points: [Point], diameter: Length) -> Known {
-  center = match points.min_by(point => point.x) {
-    some(leftmost) => Position.at(i128(leftmost.x) - diameter / 2 - 1, leftmost.y)
-    none => Position.at(0, 0)
-  }
-
-  Known { center, total: 0 }
 }

@@ -18,11 +18,18 @@ pub data Spot { pivot: Site, phase: Phase, total: i128 }
 // What the disk covers at one moment, and how many of the room's walls its center is past.
 type Standing { cover: Cover = Cover {}, walls_passed: Int = 0 }
 
-// The change is made as a neighbor enters, and undone as it leaves.
-type Event { crossing: Crossing, change: Standing }
+// What changes as a neighbor enters, and changes back as it leaves. It's packed more tightly than a
+// `Standing`, since the events are most of a turn's memory.
+type Change { weight: i128 = 0, is_required: Bool = false, walls_passed: i8 = 0 }
 
-fn Standing.add(edit self, change: Standing, sign: Int = 1) {
-  @cover.add(change.cover, sign)
+type Event { crossing: Crossing, change: Change }
+
+fn Change.of(site: Site) -> Change {
+  Change { weight: site.weight, is_required: site.is_required }
+}
+
+fn Standing.apply(edit self, change: Change, sign: Int = 1) {
+  @cover.add(Cover { total: change.weight, required_count: Int(change.is_required) }, sign)
   @walls_passed += sign * change.walls_passed
 }
 
@@ -40,8 +47,8 @@ pub fn best_spot(pivot: Site, sites: Sites) -> Spot? {
     var on_border = copy standing
     loop {
       event = events[next]
-      standing.add(event.change, -event.crossing.way.sign)
-      if event.crossing.way == :enters { on_border.add(event.change) }
+      standing.apply(event.change, -event.crossing.way.sign)
+      if event.crossing.way == :enters { on_border.apply(event.change) }
       next += 1
       if next == events.size or compare(events[next].crossing, now, sites.diameter) != 0 { break }
     }
@@ -70,19 +77,19 @@ fn improves(standing: Standing, best: Spot?, sites: Sites) -> Bool {
 fn events_of_turn(pivot: Site, sites: Sites) -> (List<Event>, Standing) {
   diameter = sites.diameter
   var at_start = Standing {}
-  if pivot.is_wanted() { at_start.cover = Cover.of(pivot) }
+  if pivot.is_wanted() { at_start.apply(Change.of(pivot)) }
 
   // These two change nothing. They mark the start and the middle of the turn, so that the time
   // between two events always has two different ends, and never runs through the start.
   var events = [diameter, -diameter].map(x => Event {
     crossing: crossings(x, 0, diameter).0,
-    change: Standing {},
+    change: Change {},
   })
 
   for site in sites.neighbors(pivot) {
     (enters, leaves) = crossings(site.x - pivot.x, site.y - pivot.y, diameter)
-    change = Standing { cover: Cover.of(site) }
-    if starts_covered(enters, leaves) { at_start.add(change) }
+    change = Change.of(site)
+    if starts_covered(enters, leaves) { at_start.apply(change) }
     events.push(Event { crossing: enters, change })
     events.push(Event { crossing: leaves, change })
   }
@@ -129,8 +136,8 @@ fn add_wall(
     crossings(x * Int(gap), y * Int(gap), diameter)
   }
 
-  change = Standing { walls_passed: if gap <= 0 { -1 } else { 1 } }
-  if starts_covered(enters, leaves) { at_start.add(change) }
+  change = Change { walls_passed: if gap <= 0 { -1 } else { 1 } }
+  if starts_covered(enters, leaves) { at_start.apply(change) }
   events.push(Event { crossing: enters, change })
   events.push(Event { crossing: leaves, change })
 }

@@ -1,4 +1,4 @@
-fn required(x: Int, y: Int) -> Point { Point { x, y, is_required: true } }
+import ../tests/samples { required }
 
 test "two required points may be a whole diameter apart" {
   points = [required(0, 0), Point { x: 99, y: 99 }, required(3, 4)]

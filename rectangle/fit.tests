@@ -1,4 +1,4 @@
-fn required(x: Int, y: Int) -> Point { Point { x, y, is_required: true } }
+import ../tests/samples { required }
 
 test "required points may lie on opposite borders" {
   expect refusal([required(0, 3), required(4, 0), Point { x: 99, y: 99 }], 4, 3) is none

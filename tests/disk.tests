@@ -1,6 +1,6 @@
 import catchment { Length, Point, Position, place_disk }
 import random
-import ./disk_model
+import ./disk_verdicts { expect_best }
 import ./samples { at, cusp, required, scattered }
 
 test "a lone point is put in the middle" {
@@ -75,26 +75,11 @@ test "it finds a piece of the plane that's 2^-186 wide" {
   expect place_disk(cusp(radius), 2 * radius).covered == [0, 1]
 }
 
-fn expect_best(points: [Point], diameter: Length, model_bits: Size) {
-  wanted = disk_model.best_total(points, diameter, model_bits)
-  best = place_disk(points, diameter) catch _ {
-    expect wanted is none
-    return
-  }
-
-  expect best.total == wanted
-  for i, point in points { expect best.covered.has(i) or not point.is_required }
-
-  // The model for crowds has to agree too, since disk_crowds.tests relies on it.
-  expect disk_model.better_total(points, diameter, model_bits, best.total) is none
-  expect disk_model.better_total(points, diameter, model_bits, best.total - 1) == best.total
-}
-
 test "it agrees with the model on crowded points" (seed: u64) {
   var rng = random.new(seed)
   count = rng.below(12)
   side = 1 + rng.below(12)
-  expect_best(scattered(edit rng, count, side), rng.below(12), 40)
+  expect_best(scattered(edit rng, count, side), rng.below(12))
 }
 
 test "it agrees with the model on crowded points at the ends of an Int's range" (seed: u64) {
@@ -103,7 +88,7 @@ test "it agrees with the model on crowded points at the ends of an Int's range" 
     Point { ..point, x: Int.max_value() - 6 + point.x, y: Int.min_value() + 6 + point.y }
   })
 
-  expect_best(points, rng.below(12), 40)
+  expect_best(points, rng.below(12))
 }
 
 test "it agrees with the model on clusters that are just in or out of each other's reach" (
@@ -117,7 +102,7 @@ test "it agrees with the model on clusters that are just in or out of each other
     Point { ..point, x: point.x + step * rng.below(3), y: point.y + step * rng.below(3) }
   })
 
-  expect_best(points, diameter, 40)
+  expect_best(points, diameter)
 }
 
 // These are on the border of a disk of diameter 10, but for its center.
@@ -144,7 +129,7 @@ test "it agrees with the model on points that share a border" (seed: u64) {
     Point { ..point, x, y }
   })
 
-  expect_best(points, 10, 40)
+  expect_best(points, 10)
 }
 
 test "it agrees with the model where floats can't tell which side of a border a point is on" (
@@ -157,10 +142,10 @@ test "it agrees with the model where floats can't tell which side of a border a 
     Point { ..point, x: x * scale + point.x, y: y * scale + point.y }
   })
 
-  expect_best(points, 10 * scale + rng.below(2), 400)
+  expect_best(points, 10 * scale + rng.below(2), model_bits: 400)
 }
 
 test "it agrees with the model on any numbers" (points: [Point; 4], diameter: Length) {
-  expect_best(points, diameter, 400)
-  expect_best(points.map(point => Point { ..point, is_required: false }), diameter, 400)
+  expect_best(points, diameter, model_bits: 400)
+  expect_best(points.map(point => Point { ..point, is_required: false }), diameter, model_bits: 400)
 }

@@ -6,9 +6,14 @@ import random
 import ./disk_model
 import ./samples { at, bounds_for, inside, required, scattered }
 
-fn expect_best(points: [Point], diameter: Length, model_bits: Size = 80) {
-  total = place_disk(points, diameter).total
-  expect disk_model.better_total(points, diameter, model_bits, total) is none
+fn expect_unbeaten(
+  points: [Point],
+  diameter: Length,
+  limits: Limits = Limits {},
+  model_bits: Size = 80,
+) {
+  total = place_disk(points, diameter, limits).total
+  expect disk_model.better_total(points, diameter, model_bits, total, limits) is none
 }
 
 // Returns scattered points, of which up to three that are near the origin are required.
@@ -23,7 +28,7 @@ test "nothing beats it in a crowd" (seed: u64) {
   var rng = random.new(seed)
   side = 16 << rng.below(20)
   diameter = side / 8 + rng.below(side / 4)
-  expect_best(crowd(edit rng, 150, side, diameter), diameter)
+  expect_unbeaten(crowd(edit rng, 150, side, diameter), diameter)
 }
 
 test "nothing beats it on a lattice, where borders are shared and totals tie" (seed: u64) {
@@ -31,13 +36,13 @@ test "nothing beats it on a lattice, where borders are shared and totals tie" (s
   weights = [1, 1, 2, -1, -3, 0]
   kinds = 2 + rng.below(5)
   points = List.filled_by(144, i => at(i % 12, i / 12, weights[rng.below(kinds)]))
-  expect_best(points, 1 + rng.below(6))
+  expect_unbeaten(points, 1 + rng.below(6))
 }
 
 test "nothing beats it when the disk is far wider than the crowd" (seed: u64) {
   var rng = random.new(seed)
   diameter = 10_000 << rng.below(8)
-  expect_best(crowd(edit rng, 50, 1_000, 1_000), diameter, 160)
+  expect_unbeaten(crowd(edit rng, 50, 1_000, 1_000), diameter, model_bits: 160)
 }
 
 // The 36 whole points on a circle of radius 65, and as many beside them, leave only slivers.
@@ -56,19 +61,14 @@ test "nothing beats it on a ring of gains and penalties, at any scale" (seed: u6
   }
 
   // This keeps the best center near the ring's own.
-  expect_best(points + [at(0, 0, 20)], 130 * scale, 400)
+  expect_unbeaten(points + [at(0, 0, 20)], 130 * scale, model_bits: 400)
 }
 
 test "nothing beats it among thousands of points" {
   set_time_limit(120s)
   (count, diameter) = each((5_000, 50_000), (1_500, 200_000), (400, 700_000))
   var rng = random.new(u64(count))
-  expect_best(crowd(edit rng, count, 1_000_000, diameter), diameter)
-}
-
-fn expect_best_in(limits: Limits, points: [Point], diameter: Length) {
-  total = place_disk(points, diameter, limits).total
-  expect disk_model.better_total(points, diameter, 80, total, limits) is none
+  expect_unbeaten(crowd(edit rng, count, 1_000_000, diameter), diameter)
 }
 
 test "nothing in the bounds beats it in a crowd, even one that's mostly penalties" (seed: u64) {
@@ -81,7 +81,7 @@ test "nothing in the bounds beats it in a crowd, even one that's mostly penaltie
   })
 
   bounds = bounds_for(edit rng, diameter + 1, diameter + 1, side / 2)
-  expect_best_in(Limits { bounds }, points, diameter)
+  expect_unbeaten(points, diameter, Limits { bounds })
 }
 
 test "nothing in the bounds beats it on a lattice, whose points are on their edges" (seed: u64) {
@@ -89,5 +89,6 @@ test "nothing in the bounds beats it on a lattice, whose points are on their edg
   weights = [-1, -1, 1, -3, 2, 0]
   kinds = 2 + rng.below(5)
   points = List.filled_by(81, i => at(i % 9, i / 9, weights[rng.below(kinds)]))
-  expect_best_in(inside(0, rng.below(3), 8 - rng.below(3), 8), points, 1 + rng.below(6))
+  limits = inside(0, rng.below(3), 8 - rng.below(3), 8)
+  expect_unbeaten(points, 1 + rng.below(6), limits)
 }

@@ -1,9 +1,7 @@
-import catchment { Bounds, Length, Limits, Point, Position, Refusal, place_disk }
+import catchment { Bounds, Length, Limits, Point, Position, place_disk }
 import random
-import ./disk_model
+import ./disk_verdicts { expect_best }
 import ./samples { at, bounds_for, inside, required, scattered, whole }
-import ./verdicts { expect_first_true_reason, expect_obeys }
-import ./whole_disk_model
 
 test "a disk that fills its bounds can't dodge a penalty, or reach outside" {
   best = place_disk([at(2, 2, -3), at(9, 9, 10)], 4, inside(0, 0, 4, 4))
@@ -56,40 +54,6 @@ test "the first reason that applies is given" {
   expect place_disk(points, 8, limits) fails :too_far_apart(0, 1)
   expect place_disk(points[..1], 8, limits) fails :beyond_limits([0])
   expect place_disk([], 0, each(inside(1, 0, 0, 0), inside(0, 1, 0, 0))) fails :no_room
-}
-
-fn unlimited_refusal(points: [Point], diameter: Length) -> Refusal? {
-  _ = place_disk(points, diameter) catch reason { return reason }
-  none
-}
-
-fn model_total(points: [Point], diameter: Length, limits: Limits, bits: Size) -> i128? {
-  if limits.on_whole_numbers {
-    return whole_disk_model.best_total(points, diameter, limits.bounds)
-  }
-
-  disk_model.best_total(points, diameter, bits, limits)
-}
-
-fn expect_best(points: [Point], diameter: Length, limits: Limits, model_bits: Size = 40) {
-  wanted = model_total(points, diameter, limits, model_bits)
-  best = place_disk(points, diameter, limits) catch reason {
-    expect wanted is none
-    expect_first_true_reason(reason, points, unlimited_refusal(points, diameter), group => {
-      model_total(group, diameter, limits, model_bits) is not none
-    })
-
-    return
-  }
-
-  expect best.total == wanted
-  for i, point in points { expect best.covered.has(i) or not point.is_required }
-  expect_obeys(limits, best.window.center, diameter, (diameter, diameter))
-
-  // The model for crowds has to agree too, since disk_crowds.tests relies on it.
-  if limits.on_whole_numbers { return }
-  expect disk_model.better_total(points, diameter, model_bits, best.total, limits) is none
-  expect disk_model.better_total(points, diameter, model_bits, best.total - 1, limits) == best.total
 }
 
 test "it agrees with the models on crowded points, anywhere in an Int's range" (seed: u64) {

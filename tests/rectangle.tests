@@ -1,6 +1,6 @@
 import catchment { Length, Point, Position, place_rectangle }
 import random
-import ./rectangle_model
+import ./rectangle_verdicts { expect_best }
 import ./samples { at, required, scattered }
 
 test "points on all four borders are covered" {
@@ -42,17 +42,6 @@ test "the largest numbers don't overflow" {
   points = [at(least, least, most), at(-1, -1, most), at(0, 0, least), at(most, most, most)]
   expect place_rectangle(points, most, most).total == 2 * i128(most)
   expect_best(points, each(0, 1, most), each(0, most - 1, most))
-}
-
-fn expect_best(points: [Point], width: Length, height: Length) {
-  wanted = rectangle_model.best_total(points, width, height)
-  best = place_rectangle(points, width, height) catch _ {
-    expect wanted is none
-    return
-  }
-
-  expect best.total == wanted
-  for i, point in points { expect best.covered.has(i) or not point.is_required }
 }
 
 test "it agrees with the model on crowded points" (seed: u64) {

@@ -1,8 +1,7 @@
-import catchment { Bounds, Length, Limits, Point, Position, Refusal, place_rectangle }
+import catchment { Bounds, Length, Limits, Point, Position, place_rectangle }
 import random
-import ./rectangle_model
+import ./rectangle_verdicts { expect_best }
 import ./samples { at, bounds_for, inside, required, scattered, whole }
-import ./verdicts { expect_first_true_reason, expect_obeys }
 
 test "the best crop inside the picture isn't the best one pushed back in" {
   points = [at(1, 2, 5), at(3, 2, -4), at(8, 2, 3)]
@@ -62,27 +61,6 @@ test "the first reason that applies is given" {
   expect place_rectangle(points, 8, 1, inside(0, 0, 7, 1)) fails :no_room
   expect place_rectangle(points, 8, 1, inside(0, 0, 8, 1)) fails :too_wide(0, 1)
   expect place_rectangle(points, 9, 1, inside(-1, 0, 8, 1)) fails :beyond_limits([1])
-}
-
-fn unlimited_refusal(points: [Point], width: Length, height: Length) -> Refusal? {
-  _ = place_rectangle(points, width, height) catch reason { return reason }
-  none
-}
-
-fn expect_best(points: [Point], width: Length, height: Length, limits: Limits) {
-  wanted = rectangle_model.best_total(points, width, height, limits)
-  best = place_rectangle(points, width, height, limits) catch reason {
-    expect wanted is none
-    expect_first_true_reason(reason, points, unlimited_refusal(points, width, height), group => {
-      rectangle_model.best_total(group, width, height, limits) is not none
-    })
-
-    return
-  }
-
-  expect best.total == wanted
-  for i, point in points { expect best.covered.has(i) or not point.is_required }
-  expect_obeys(limits, best.window.corner, 0, (2 * i128(width), 2 * i128(height)))
 }
 
 test "it agrees with the model on crowded points" (seed: u64) {

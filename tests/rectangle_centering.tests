@@ -1,5 +1,6 @@
 import catchment { Length, Limits, Point, Position, place_rectangle }
 import random
+import ./rectangle_centering_model { covers, in_halves, model_aim, obedient_corners, squared_gap }
 import ./samples { at, bounds_for, inside, required, scattered, whole }
 import ./verdicts { expect_obeys }
 
@@ -73,45 +74,6 @@ test "it may have to stay as far from the aim as any corner can be" {
   expect crop(points, most, most) == "(-1/2, -1/2) [0] 5"
 }
 
-// The model below tries every corner on halves, and so the numbers have to be small.
-type Corner = (Int, Int)
-
-fn in_halves(position: Position) -> Corner {
-  Position { x_numerator, y_numerator, denominator } = position
-  Position(x_numerator.mul_int(2), y_numerator.mul_int(2), denominator).to_ints()
-    else panic("it's on halves")
-}
-
-fn squared_gap(a: Corner, b: Corner) -> Int { (a.0 - b.0).pow(2) + (a.1 - b.1).pow(2) }
-
-fn covers(corner: Corner, width: Int, height: Int, point: Point) -> Bool {
-  0 <= 2 * point.x - corner.0 <= 2 * width and 0 <= 2 * point.y - corner.1 <= 2 * height
-}
-
-// They're in order of x, and then of y.
-fn obedient_corners(width: Int, height: Int, limits: Limits) -> List<Corner> {
-  var corners = List<Corner>()
-  for x in -32..=16 {
-    for y in -32..=16 {
-      if limits.on_whole_numbers and (x % 2 != 0 or y % 2 != 0) { continue }
-      if limits.bounds is some(bounds)
-          and not (2 * bounds.min_x <= x <= 2 * (bounds.max_x - width)
-            and 2 * bounds.min_y <= y <= 2 * (bounds.max_y - height)) {
-        continue
-      }
-
-      corners.push((x, y))
-    }
-  }
-
-  corners
-}
-
-fn ends_added(numbers: [Int]) -> Int {
-  sorted = numbers.sorted()
-  sorted[0] + sorted[sorted.size - 1]
-}
-
 fn expect_centered(points: [Point], width: Length, height: Length, limits: Limits) {
   plain = place_rectangle(points, width, height, limits) catch reason {
     expect crop(points, width, height, limits) fails (reason)
@@ -127,11 +89,7 @@ fn expect_centered(points: [Point], width: Length, height: Length, limits: Limit
   }
 
   corners = obedient_corners(width, height, limits)
-  middle = (
-    ends_added(subjects.map(point => point.x)) - width,
-    ends_added(subjects.map(point => point.y)) - height,
-  )
-  aim = corners.min_by(corner => squared_gap(corner, middle)) else panic("there is room")
+  aim = model_aim(subjects, width, height, corners)
   (start, end) = (in_halves(plain.window.corner), in_halves(best.window.corner))
   expect best.total == plain.total and corners.has(end)
   expect squared_gap(end, aim) <= squared_gap(start, aim)

@@ -111,9 +111,12 @@ test "it gets close to a penalty at any scale" {
   expect best.covered == [0] and x.hypot(y) < 3.0001 * F64(scale)
 }
 
-test "it stays if its grid is too coarse for the only gap" {
+// The cusp is too small for the grid search, and the exact search doesn't look for so little gain.
+test "it stays if it's blocked, and already within a millionth of its diameter of the aim" {
   points = cusp(1_000_000)
-  expect place_disk(points, 2_000_000, centered: true) == place_disk(points, 2_000_000)
+  plain = place_disk(points, 2_000_000)
+  expect distance(plain.window.center, Position.at(0, 1, 2)) < 1.0
+  expect place_disk(points, 2_000_000, centered: true) == plain
 }
 
 fn distance(center: Position, aim: Position) -> F64 {

@@ -3,12 +3,9 @@
 import catchment { Bounds, Limits, Point, Position, place_disk, place_rectangle }
 import math { tau }
 import random
+import ./helpers { confirm, crowd, square }
 
 const count = 100_000
-
-fn confirm(what: Str, holds: Bool) {
-  if not holds { panic("wrong answer for {what}") }
-}
 
 // Four points are exactly this far from the origin, and the others are all but.
 fn ring(radius: Int) -> List<Point> {
@@ -58,8 +55,7 @@ fn confirm_ring(radius: Int) {
 
 // The penalties are all close to the border at once, so the grid search runs out of work.
 fn confirm_swarm(limits: Limits) {
-  var rng = random.new(1)
-  swarm = List.filled_by(count, _ => Point { x: 100 + rng.below(30), y: rng.below(30), weight: -1 })
+  swarm = crowd(count, square(30, x: 100)).map(point => Point { ..point, weight: -1 })
   light = place_disk([Point { x: 0, y: 0 }] + swarm, 1_000, limits, centered: true)
   confirm("a disk beside a swarm", light.covered == [0] and is_near(light.window.center, 400, 1e-5))
 }

@@ -2,21 +2,13 @@
 // by 3,000, and a window 1,000 across.
 
 import catchment { Bounds, Limits, Point, place_disk, place_rectangle }
-import random
+import ./helpers { confirm, crowd }
 
+const count = 100_000
 const width = 4_000
 const height = 3_000
 const radius = 500
 const picture = Bounds { min_x: 0, min_y: 0, max_x: width, max_y: height }
-
-fn crowd(lowest_weight: Int, highest_weight: Int) -> List<Point> {
-  var rng = random.new(1)
-  List.filled_by(100_000, _ => Point {
-    x: rng.below(width + 1),
-    y: rng.below(height + 1),
-    weight: lowest_weight + rng.below(highest_weight - lowest_weight + 1),
-  })
-}
 
 // Totals every whole center that keeps the window in the picture. The window reaches `reaches[k]`
 // up and down, k columns from its center.
@@ -37,10 +29,6 @@ fn best_of_all_pixels(points: [Point], reaches: [Int]) -> Int {
   }
 
   totals.max() else panic("there is room")
-}
-
-fn confirm(what: Str, holds: Bool) {
-  if not holds { panic("wrong answer for {what}") }
 }
 
 fn confirm_crowd(name: Str, points: [Point]) {
@@ -78,7 +66,9 @@ fn confirm_crowd(name: Str, points: [Point]) {
 }
 
 fn main() {
-  confirm_crowd("gains and penalties", crowd(-10, 10))
-  confirm_crowd("penalties", crowd(-3, -1))
-  confirm_crowd("a prize at the edge", crowd(1, 1) + [Point { x: 0, y: 1_500, weight: 1 << 40 }])
+  confirm_crowd("gains and penalties", crowd(count, picture, (-10, 10)))
+  confirm_crowd("penalties", crowd(count, picture, (-3, -1)))
+
+  prize = Point { x: 0, y: 1_500, weight: 1 << 40 }
+  confirm_crowd("a prize at the edge", crowd(count, picture, (1, 1)) + [prize])
 }

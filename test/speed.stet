@@ -5,15 +5,10 @@ import catchment { Bounds, Limits, Point, place_disk }
 import math { tau }
 import random
 import tasks
+import ./helpers { confirm, report, scattered, square }
 
 // Each call here takes two seconds or less.
 const time_limit = 10s
-
-type Fault { what: Text }
-
-Fault is Shown {
-  fn text(self) -> Text { @what }
-}
 
 fn total_in_time(what: Str, points: [Point], diameter: Int, limits: Limits = Limits {}) -> i128 {
   allowed = tasks.Limits { cpu: :total(time_limit) }
@@ -21,15 +16,13 @@ fn total_in_time(what: Str, points: [Point], diameter: Int, limits: Limits = Lim
     allowed,
     f: () => place_disk(points, diameter, limits).total,
   ) catch tasks.StopReport(_) {
-    fail Fault { what: "a disk {diameter} across takes over {time_limit} on {what}" }
+    report("a disk {diameter} across on {what}: none within {time_limit}")
   }
 }
 
 fn confirm_total(what: Str, points: [Point], diameter: Int, wanted: i128) {
   total = total_in_time(what, points, diameter)
-  if total != wanted {
-    fail Fault { what: "a disk {diameter} across gets {total} on {what}, and not {wanted}" }
-  }
+  confirm("a disk {diameter} across on {what}: {total}, and not {wanted}", total == wanted)
 }
 
 fn block(side: Size, x: Int, y: Int) -> List<Point> {
@@ -38,10 +31,6 @@ fn block(side: Size, x: Int, y: Int) -> List<Point> {
 
 fn row(count: Size, x: Int, y: Int) -> List<Point> {
   List.filled_by(count, i => Point { x: x * i, y: y * i })
-}
-
-fn scattered(edit rng: random.Rng, count: Size, side: Int, x: Int, y: Int) -> List<Point> {
-  List.filled_by(count, _ => Point { x: x + rng.below(side), y: y + rng.below(side) })
 }
 
 // The row has any direction and spacing, and the disk just misses one more point, or just gets it.
@@ -72,7 +61,7 @@ fn confirm_any_crowds(edit rng: random.Rng) {
     points += if is_solid {
       block(side, x, y)
     } else {
-      scattered(edit rng, 20_000 / count, side, x, y)
+      scattered(edit rng, 20_000 / count, square(side, x, y))
     }
   }
 
@@ -82,9 +71,10 @@ fn confirm_any_crowds(edit rng: random.Rng) {
   far = 2 * diameter
   limits = Limits { bounds: Bounds { min_x: -far, min_y: -far, max_x: far, max_y: far } }
   mirrored = points.map(point => Point { x: point.y, y: point.x })
-  if total < points.size / count or total != total_in_time(what, mirrored, diameter, limits) {
-    fail Fault { what: "a disk {diameter} across gets a wrong total on {what}" }
-  }
+  confirm(
+    "a disk {diameter} across on {what}",
+    total >= points.size / count and total == total_in_time(what, mirrored, diameter, limits),
+  )
 }
 
 fn rounded(number: F64) -> Int { number.round().to_int() else panic("it fits") }
@@ -94,11 +84,9 @@ fn main() {
   for _ in 0..12 { confirm_any_row(edit rng) }
   for _ in 0..20 { confirm_any_crowds(edit rng) }
 
-  crowds =
-    scattered(edit rng, 50_000, 1_000, 0, 0) + scattered(edit rng, 50_000, 1_000, 1_000_000, 0)
-  if total_in_time("two large crowds", crowds, 1_000_000) <= 50_000 {
-    fail Fault { what: "a disk gets no more than one of two large crowds" }
-  }
+  crowds = scattered(edit rng, 50_000, square(1_000))
+    + scattered(edit rng, 50_000, square(1_000, x: 1_000_000))
+  confirm("two large crowds", total_in_time("two large crowds", crowds, 1_000_000) > 50_000)
 
   for (diameter, total) in [(99_998, 10_000), (99_999, 10_000), (100_000, 10_001)] {
     for count in [20_000, 100_000] { confirm_total("a row", row(count, 10, 0), diameter, total) }

@@ -3,16 +3,7 @@
 // too large for the model.
 
 import catchment { Point, place_disk }
-import random
-
-fn crowd(count: Size, side: Int, lowest_weight: Int) -> List<Point> {
-  var rng = random.new(u64(count))
-  List.filled_by(count, _ => Point {
-    x: rng.below(side),
-    y: rng.below(side),
-    weight: lowest_weight + rng.below(4 - lowest_weight),
-  })
-}
+import ./helpers { confirm, crowd, square }
 
 fn confirm_unchanged(what: Str, points: [Point], diameter: Int) {
   total = place_disk(points, diameter).total
@@ -36,21 +27,21 @@ fn confirm_unchanged(what: Str, points: [Point], diameter: Int) {
     ("enlarged", enlarged, scale),
   ] {
     other = place_disk(moved, times * diameter).total
-    if other != total {
-      panic("{what} has a total of {total}, but {other} when it's {how}")
-    }
+    confirm("{what} that's {how}: {other}, and not {total}", other == total)
   }
 }
 
 fn main() {
-  confirm_unchanged("a sparse crowd", crowd(200_000, 1_000_000, -3), 10_000)
-  confirm_unchanged("a dense crowd", crowd(30_000, 1_000_000, -3), 300_000)
-  confirm_unchanged("a crowd of gains", crowd(50_000, 1_000_000, 1), 100_000)
-  confirm_unchanged("a full lattice", crowd(50_000, 150, -3), 20)
+  field = square(1_000_000)
+  mixed = (-3, 3)
+  confirm_unchanged("a sparse crowd", crowd(200_000, field, mixed, seed: 200_000), 10_000)
+  confirm_unchanged("a dense crowd", crowd(30_000, field, mixed, seed: 30_000), 300_000)
+  confirm_unchanged("a crowd of gains", crowd(50_000, field, (1, 3), seed: 50_000), 100_000)
+  confirm_unchanged("a full lattice", crowd(50_000, square(150), mixed, seed: 50_000), 20)
 
-  pinned = [
+  pinned = crowd(100_000, field, mixed, seed: 100_000) + [
     Point { x: 400_000, y: 500_000, is_required: true },
     Point { x: 480_000, y: 550_000, is_required: true },
   ]
-  confirm_unchanged("a crowd with required points", crowd(100_000, 1_000_000, -3) + pinned, 100_000)
+  confirm_unchanged("a crowd with required points", pinned, 100_000)
 }
